@@ -1,0 +1,29 @@
+const sample = """
+  node east 2
+  node west 2
+  row ann east 0
+  row bo west 0
+  row cy west 0
+  txn read ann; read bo
+  txn read ann; read bo
+  txn read bo; read cy
+  """
+
+test "a placement that fits and has fewer crossings is accepted" {
+  plan = accept(workload.parse(sample), [0, 0, 1]) else panic("refused")
+  expect plan.moves == [Move { row: 1, from: 1, to: 0 }]
+  expect (plan.crossings_before, plan.crossings_after) == (2, 1)
+}
+
+fn is_accepted(proposed: Placement) -> Bool { accept(workload.parse(sample), proposed) is not none }
+
+test is_accepted {
+  [1, 1, 0]    => true
+  [0, 1, 1]    => false  // Nothing moves.
+  [1, 0, 0]    => false  // A tie.
+  [0, 1, 0]    => false  // More crossings.
+  [1, 1, 1]    => false  // No crossings, but west is over its capacity.
+  [2, 2, 1]    => false  // There's no such node.
+  [0, 0]       => false  // A row is left out.
+  [0, 0, 1, 1] => false  // A row is made up.
+}
