@@ -1,0 +1,34 @@
+// Random workloads for the other modules' tests.
+import random
+import ./transaction { Step, Transaction }
+import ./workload { Workload }
+
+// Makes a workload whose nodes have from zero to two free places each. Its values are small, so
+// that some transfers abort, and the order of transactions matters.
+pub fn random_workload(edit rng: random.Rng, nodes: Int, rows: Int, transactions: Int) -> Workload {
+  placement = List.filled_by(rows, _ => Size(rng.below(nodes)))
+  Workload {
+    node_names: List.filled_by(nodes, node => "n{node}"),
+    capacities: List.filled_by(
+      nodes,
+      node => Size(placement.count(each => each == node) + rng.below(3)),
+    ),
+    row_names: List.filled_by(rows, row => "r{row}"),
+    placement,
+    values: List.filled_by(rows, _ => rng.below(20)),
+    transactions: List.filled_by(
+      transactions,
+      _ => Transaction(List.filled_by(rng.between(1, 3), _ => random_step(edit rng, rows))),
+    ),
+  }
+}
+
+fn random_step(edit rng: random.Rng, rows: Int) -> Step {
+  row = rng.below(rows)
+  match rng.below(6) {
+    0 => :look(row)
+    1 => :set(row, rng.below(20))
+    2 => :add(row, rng.between(-5, 9))
+    else => :transfer(row, rng.below(rows), rng.below(9))
+  }
+}
