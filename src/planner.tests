@@ -1,0 +1,38 @@
+import random
+import ./crossings
+import ./samples
+
+fn planned(text: Str) -> Placement? { make_plan(workload.parse(text))?.placement }
+
+const pair = "row ann east 0\nrow bo west 0\ntxn transfer ann bo 1"
+
+test "a row joins its partner on the node that has room" {
+  expect planned("node east 1\nnode west 2\n{pair}") == [1, 1]
+  expect planned("node east 2\nnode west 1\n{pair}") == [0, 0]
+}
+
+test "there's no plan if no node has room, or nothing crosses" {
+  expect planned("node east 1\nnode west 1\n{pair}") is none
+  expect planned("node east 2\nnode west 2\nrow ann east 0\nrow bo west 0\ntxn read ann") is none
+  expect planned("") is none
+}
+
+test "two full nodes trade rows" {
+  expect planned("node east 2\nnode west 2\n{pair}\nrow cy east 0\nrow di west 0") == [1, 1, 0, 0]
+}
+
+test "whenever one move would help, there's a plan" (seed: u32) {
+  var rng = random.new(seed)
+  sample = samples.random_workload(edit rng, nodes: 3, rows: 8, transactions: 6)
+  before = crossings.total(sample.transactions, sample.placement)
+  for row in 0..8 {
+    for node, capacity in sample.capacities {
+      var moved = copy sample.placement
+      moved[row] = node
+      has_room = moved.count(each => each == node) <= capacity
+      if has_room and crossings.total(sample.transactions, moved) < before {
+        expect make_plan(sample) is not none
+      }
+    }
+  }
+}
