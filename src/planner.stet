@@ -1,4 +1,5 @@
 // Searches for a placement with fewer crossings. It only proposes, and plan.accept decides.
+import ./clusters
 import ./layout { Layout }
 import ./plan { Plan }
 import ./transaction { RowId }
@@ -11,7 +12,9 @@ const partners_to_try = 16
 // Returns none if the search found nothing better than the workload's own placement.
 pub fn make_plan(workload: Workload) -> Plan? {
   graph = UsageGraph.of(workload)
-  plan.accept(workload, refined(workload, graph, workload.placement))
+  starts = [workload.placement, clusters.packed(workload, graph)]
+  plans = starts.filter_map(start => plan.accept(workload, refined(workload, graph, start)))
+  plans.min_by(each => (each.crossings_after, each.moves.size))
 }
 
 // Improves a placement that fits, until a pass over the rows gains nothing.

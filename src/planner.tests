@@ -36,3 +36,21 @@ test "whenever one move would help, there's a plan" (seed: u32) {
     }
   }
 }
+
+test "two tight pairs move to an empty node, though no single move or trade helps" {
+  text = """
+    node east 2
+    node west 2
+    node spare 4
+    row ann east 0
+    row bo east 0
+    row cy west 0
+    row di west 0
+    txn read ann; read bo
+    txn read ann; read bo
+    txn read cy; read di
+    txn read cy; read di
+    txn read bo; read cy
+    """
+  expect planned(text) == [2, 2, 2, 2]
+}
