@@ -1,0 +1,99 @@
+// A node's rules for running a transaction: lock its rows one at a time, in rising order, decide it
+// in one write to the log, and only then free the locks.
+import ./messages { Grant, Outbox, Release, Submission }
+import ./store { Locker, Stamp, TransactionId }
+import ./transaction { Abort, RowId, Values }
+import ./workload { NodeId }
+
+// `values` is what the transaction leaves in each of its rows.
+pub data Decision { stamp: Stamp, abort: Abort?, values: Values }
+
+type Running {
+  submission: Submission,
+  grants: Map<RowId, Grant> = Map(),
+  next: Size = 0,  // The position of the first row that isn't locked yet.
+}
+
+pub type Coordinator {
+  node: NodeId,
+  pub readonly log: Map<TransactionId, Decision> = Map(),  // On disk.
+  running: Map<TransactionId, Running> = Map(),            // In memory.
+}
+  // A decision is final.
+  claim every method {
+    every id, decision in old @log { @log.get(id) is some(kept) and identical(kept, decision) }
+  }
+
+pub fn Coordinator.new(node: NodeId) -> Coordinator { Coordinator { node } }
+
+// The client submits again, and the locks that the transaction had are still its own.
+pub fn Coordinator.restart(edit self) { @running.clear() }
+
+pub fn Coordinator.submit(edit self, take submission: Submission, edit out: Outbox) {
+  id = submission.id
+  if @log.has(id) { return out.reply(:decided(id)) }
+  if @running.has(id) { return }
+
+  running = Running { submission }
+  running.request_next_lock(@node, edit out)
+  @running[id] = running
+}
+
+// No lock is freed before its transaction is decided, so even a late grant is still true.
+pub fn Coordinator.granted(edit self, grant: Grant, now: Stamp, edit out: Outbox) {
+  id = grant.transaction
+  if @log.get(id) is some(decision) { return decision.release(grant, edit out) }
+
+  edit running = @running.get(id) else return
+  if not running.advance(grant) { return }
+  if running.next < running.submission.route.size {
+    return running.request_next_lock(@node, edit out)
+  }
+
+  decision = running.decide(now)
+  for _, each in running.grants { decision.release(each, edit out) }
+  out.reply(:decided(id))
+  @log[id] = decision
+  _ = @running.swap_remove(id)
+}
+
+pub fn Coordinator.tick(self, edit out: Outbox) {
+  for _, running in @running { running.request_next_lock(@node, edit out) }
+}
+
+// Records a grant, and returns whether it's the one that the transaction was waiting for. After a
+// restart, grants for later rows can come first.
+fn Running.advance(edit self, grant: Grant) -> Bool {
+  @grants[grant.row] = grant
+  waited_at = @next
+  while @submission.transaction.rows.get(@next) is some(row) and @grants.has(row) { @next += 1 }
+  @next > waited_at
+}
+
+fn Running.request_next_lock(self, coordinator: NodeId, edit out: Outbox) {
+  locker = Locker { transaction: @submission.id, coordinator }
+  out.send(@submission.route[@next], :lock(@submission.transaction.rows[@next], locker))
+}
+
+// The clock only makes stamps easy to read. Their order is right whatever it says, because a stamp
+// is above that of each earlier transaction on the same rows.
+fn Running.decide(self, now: Stamp) -> Decision {
+  claim every _, grant in @grants { result.stamp > grant.stamp }
+
+  var stamp = now, found = Values()
+  for row, grant in @grants {
+    stamp = max(stamp, grant.stamp + 1)
+    found[row] = grant.value
+  }
+
+  values = @submission.transaction.run(found) catch abort {
+    return Decision { stamp, abort, values: found }
+  }
+
+  Decision { stamp, abort: none, values }
+}
+
+fn Decision.release(self, grant: Grant, edit out: Outbox) {
+  Grant { transaction, row, owner, .. } = grant
+  out.send(owner, :release(Release { transaction, row, value: @values[row], stamp: @stamp }))
+}

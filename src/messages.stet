@@ -1,0 +1,32 @@
+// What nodes and the driver say to each other. Any message may be lost, repeated or overtaken, so
+// each is safe to handle twice, and whoever is waiting for an answer asks again on a timer.
+import ./store { Locker, Stamp, TransactionId }
+import ./transaction { RowId, Transaction }
+import ./workload { NodeId }
+
+// The driver stands for everything outside the database, such as its clients.
+pub type Address = driver | node(NodeId)
+
+// `route` has the node to ask for each of the transaction's rows.
+pub data Submission { id: TransactionId, transaction: Transaction, route: List<NodeId> }
+
+// Says that a transaction has a row's lock, and what the row holds.
+pub data Grant { transaction: TransactionId, row: RowId, owner: NodeId, value: Int, stamp: Stamp }
+
+// Says what a decided transaction leaves in a row.
+pub data Release { transaction: TransactionId, row: RowId, value: Int, stamp: Stamp }
+
+pub type Message = submit(Submission) | lock(RowId, Locker) | grant(Grant) | release(Release)
+
+pub type Reply = | decided(TransactionId)
+
+pub type Envelope = to_node(NodeId, Message) | to_driver(Reply)
+
+// What one step of a node sends. It leaves only after the step's changes are on disk.
+pub data Outbox { envelopes: List<Envelope> = [] }
+
+pub fn Outbox.send(edit self, to: NodeId, take message: Message) {
+  @envelopes.push(:to_node(to, message))
+}
+
+pub fn Outbox.reply(edit self, reply: Reply) { @envelopes.push(:to_driver(reply)) }
