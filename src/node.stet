@@ -1,0 +1,41 @@
+// One database node. It reacts to a message, a timer or a restart, and knows nothing of the
+// network.
+import ./coordinator { Coordinator }
+import ./messages { Message, Outbox }
+import ./owner { Owner }
+import ./store { Stamp, Store }
+import ./workload { Workload }
+
+pub type Node { pub readonly coordinator: Coordinator, pub readonly owner: Owner }
+
+// Returns the workload's nodes, each with the rows that it starts with.
+pub fn start_all(workload: Workload) -> List<Node> {
+  var stores = List.filled(workload.capacities.size, Store())
+  for row, node in workload.placement { stores[node].load(row, workload.values[row]) }
+
+  List.filled_by(stores.size, node => Node {
+    coordinator: Coordinator(node),
+    owner: Owner(node, stores[node]),
+  })
+}
+
+pub fn Node.receive(edit self, take message: Message, now: Stamp, edit out: Outbox) {
+  match take message {
+    :submit(submission) => @coordinator.submit(submission, edit out)
+    :grant(grant) => @coordinator.granted(grant, now, edit out)
+    :lock(row, locker) => @owner.lock(row, locker, edit out)
+    :release(release) => @owner.release(release, edit out)
+  }
+}
+
+// Repeats whatever hasn't been answered.
+pub fn Node.tick(edit self, edit out: Outbox) {
+  @coordinator.tick(edit out)
+  @owner.tick(edit out)
+}
+
+// Loses what was only in memory.
+pub fn Node.restart(edit self) {
+  @coordinator.restart()
+  @owner.restart()
+}
