@@ -22,6 +22,13 @@ pub type Reply = | decided(TransactionId)
 
 pub type Envelope = to_node(NodeId, Message) | to_driver(Reply)
 
+pub fn Envelope.address(self) -> Address {
+  match self {
+    :to_node(node, _) => :node(node)
+    :to_driver(_) => :driver
+  }
+}
+
 // What one step of a node sends. It leaves only after the step's changes are on disk.
 pub data Outbox { envelopes: List<Envelope> = [] }
 

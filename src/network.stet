@@ -48,7 +48,7 @@ fn is_earlier(a: Scheduled, b: Scheduled) -> Bool { (a.time, a.order) < (b.time,
 
 // What a node sends to itself arrives at once.
 pub fn Network.send(edit self, from: Address, take envelope: Envelope) {
-  if envelope is :to_node(to, _) and from == :node(to) { return @schedule(0, :arrival(envelope)) }
+  if envelope.address() == from { return @schedule(0, :arrival(envelope)) }
 
   @traffic.sent += 1
   if @happens(@faults.loss) {

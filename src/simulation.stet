@@ -1,0 +1,99 @@
+// Runs a cluster on the simulated network until all its work is done. A seed repeats a run exactly.
+import random
+import ./cluster { Cluster }
+import ./driver { ClientCount }
+import ./messages { Address, Envelope, Outbox }
+import ./network { Faults, Network, Traffic }
+import ./workload { Workload }
+
+// These are in milliseconds.
+const tick_interval = 10
+const max_crash_interval = 60
+const max_downtime = 30
+
+pub data Settings {
+  seed: Int = 1,
+  clients: ClientCount = 4,
+  faults: Faults = Faults {},
+  restarts: Size = 0,  // There are fewer if the work is done first.
+}
+
+pub data Run { cluster: Cluster, traffic: Traffic, restarts: Int }
+
+type Simulation {
+  cluster: Cluster,
+  network: Network,
+  crash_rng: random.Rng,
+  down_until: List<Int>,  // For each node.
+  restarts: Int = 0,
+}
+
+pub fn run(workload: Workload, settings: Settings) -> Run {
+  var simulation = Simulation {
+    cluster: Cluster(workload, settings.clients),
+    network: Network(settings.faults, random.stream(settings.seed, 0)),
+    crash_rng: random.stream(settings.seed, 1),
+    down_until: List.filled(workload.capacities.size, 0),
+  }
+
+  simulation.network.schedule(0, :tick)
+  simulation.schedule_crash(settings.restarts)
+  while simulation.network.next() is some(event) {
+    match take event {
+      :arrival(envelope) => simulation.deliver(envelope)
+      :tick => simulation.tick()
+      :crash => simulation.crash(settings.restarts)
+    }
+  }
+
+  Run {
+    cluster: simulation.cluster,
+    traffic: simulation.network.traffic,
+    restarts: simulation.restarts,
+  }
+}
+
+fn Simulation.deliver(edit self, take envelope: Envelope) {
+  address = envelope.address()
+  if @is_up(address) { @send(address, @cluster.deliver(envelope, @network.now)) }
+}
+
+// Timers go on until the last late message has arrived, since it may start more work.
+fn Simulation.tick(edit self) {
+  if @cluster.is_settled() and @network.is_idle() { return }
+
+  @tick_at(:driver)
+  for node in 0..@down_until.size { @tick_at(:node(node)) }
+  @network.schedule(tick_interval, :tick)
+}
+
+fn Simulation.tick_at(edit self, address: Address) {
+  if @is_up(address) { @send(address, @cluster.tick(address, @network.now)) }
+}
+
+fn Simulation.send(edit self, from: Address, take out: Outbox) {
+  for envelope in take out.envelopes { @network.send(from, envelope) }
+}
+
+fn Simulation.is_up(self, address: Address) -> Bool {
+  match address {
+    :node(node) => @down_until[node] <= @network.now
+    :driver => true
+  }
+}
+
+fn Simulation.crash(edit self, limit: Size) {
+  if @cluster.is_settled() { return }
+
+  node = @crash_rng.below(@down_until.size)
+  @cluster.restart(node)
+  @down_until[node] = @network.now + @crash_rng.between(1, max_downtime)
+  @restarts += 1
+  @schedule_crash(limit)
+}
+
+fn Simulation.schedule_crash(edit self, limit: Size) {
+  if @restarts < limit {
+    @network.schedule(@crash_rng.between(1, max_crash_interval), :crash)
+  }
+}

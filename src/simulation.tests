@@ -1,0 +1,28 @@
+import ./crossings
+import ./model
+import ./samples
+
+const stormy = Faults { loss: 30, repeats: 30, lag: 30 }
+
+fn sample_for(seed: Int) -> Workload {
+  var rng = random.new(seed)
+  samples.random_workload(edit rng, nodes: 3, rows: 8, transactions: 30)
+}
+
+test "clients that share rows get a serial outcome, through faults and restarts" (seed: u32) {
+  sample = sample_for(seed)
+  finished = run(sample, Settings { seed, clients: 5, faults: stormy, restarts: 20 })
+  model.expect_serial_outcome(sample, finished.cluster, sample.placement)
+  expect finished.traffic.lost > 0 and finished.restarts > 0
+}
+
+test "with one client and no faults, each crossing costs one round trip" (seed: u32) {
+  sample = sample_for(seed)
+  latencies = run(sample, Settings { clients: 1 }).cluster.driver.latencies
+  expect latencies.sum() == 2 * (30 + crossings.total(sample.transactions, sample.placement))
+}
+
+test "an empty workload ends at once" {
+  finished = run(Workload {}, Settings { restarts: 5 })
+  expect finished.traffic == Traffic {} and finished.restarts == 0
+}
