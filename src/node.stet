@@ -4,18 +4,19 @@ import ./coordinator { Coordinator }
 import ./messages { Message, Outbox }
 import ./owner { Owner }
 import ./store { Stamp, Store }
+import ./transaction { Values }
 import ./workload { Workload }
 
 pub type Node { pub readonly coordinator: Coordinator, pub readonly owner: Owner }
 
 // Returns the workload's nodes, each with the rows that it starts with.
 pub fn start_all(workload: Workload) -> List<Node> {
-  var stores = List.filled(workload.capacities.size, Store())
-  for row, node in workload.placement { stores[node].load(row, workload.values[row]) }
+  var values = List.filled(workload.capacities.size, Values())
+  for row, node in workload.placement { values[node][row] = workload.values[row] }
 
-  List.filled_by(stores.size, node => Node {
+  List.filled_by(values.size, node => Node {
     coordinator: Coordinator(node),
-    owner: Owner(node, stores[node]),
+    owner: Owner(node, Store(values[node])),
   })
 }
 

@@ -1,5 +1,6 @@
-// The rows on one node's disk, with their locks. All of it survives a restart.
-import ./transaction { RowId }
+// The rows on one node's disk, with their locks and the progress of their moves. All of it survives
+// a restart.
+import ./transaction { RowId, Values }
 import ./workload { NodeId }
 
 // A transaction's position in the workload.
@@ -13,21 +14,61 @@ pub data Locker { transaction: TransactionId, coordinator: NodeId }
 
 pub data Row { value: Int, stamp: Stamp = 0, holder: Locker? = none }
 
+// One node's part of a plan: where each new row comes from, and where each leaving row goes.
+pub data Assignment {
+  sources: Map<RowId, NodeId> = Map(),
+  destinations: Map<RowId, NodeId> = Map(),
+}
+
 pub type Store {
   pub readonly rows: Map<RowId, Row>,
-  pub readonly locked: Set<RowId>,  // An index, so that a timer needn't look at every row.
+  pub readonly locked: Set<RowId> = Set(),  // An index, so that a timer needn't look at every row.
+  pub readonly has_plan: Bool = false,
+  pub readonly awaited: Map<RowId, NodeId> = Map(),  // Rows yet to arrive, with their sources.
+  pub readonly destinations: Map<RowId, NodeId> = Map(),  // Kept afterward, to forward requests.
+  pub readonly in_transit: Map<RowId, Row> = Map(),  // Rows that left, until they're acknowledged.
+  installs: ProofOnly<List<RowId>> = proof_only([]),
 }
   claim every id: RowId {
     @locked.has(id) == (@rows.get(id) is some(row) and row.holder is not none)
   }
 
-pub fn Store.new() -> Store { Store { rows: Map(), locked: Set() } }
+  // No row is installed twice, and installing is the only way for a row to appear.
+  claim every id in @installs {
+    @installs.count(each => each == id) == 1 and not @awaited.has(id)
+  }
+  claim every method {
+    every id, _ in @rows { (old @rows).has(id) or @installs == old @installs + [id] }
+  }
+  claim every method { (old @installs).is_prefix_of(@installs) }
+  claim @has_plan or (@installs.is_empty() and @awaited.is_empty())
 
-// Adds one of the rows that the node starts with.
-pub fn Store.load(edit self, id: RowId, value: Int) {
-  require not @rows.has(id)
+  // A row that has left, or is yet to arrive, can't be used here.
+  claim every id, _ in @rows { not @in_transit.has(id) and not @awaited.has(id) }
+  claim every id, _ in @awaited { not @in_transit.has(id) }
 
-  @rows[id] = Row { value }
+  // Nothing undoes a write: a value changes only under a lock, and only to a later stamp.
+  claim every method {
+    every id, before in old @rows {
+      if @rows.get(id) is some(after)
+          and (after.value, after.stamp) != (before.value, before.stamp) {
+        before.holder is not none and after.stamp > before.stamp
+      }
+    }
+  }
+
+  // A row leaves only by way of `in_transit`, as it was, and is never changed there.
+  claim every method {
+    every id, row in old @rows { @rows.has(id) or @in_transit.get(id) == row }
+  }
+  claim every method {
+    every id, row in old @in_transit { not @in_transit.has(id) or @in_transit.get(id) == row }
+  }
+
+pub fn Store.new(values: Values) -> Store {
+  var rows = Map<RowId, Row>()
+  for id, value in values { rows[id] = Row { value } }
+  Store { rows }
 }
 
 // Returns whether `locker` now has the lock. It's safe to repeat.
@@ -68,3 +109,47 @@ pub fn Store.release(edit self, id: RowId, transaction: TransactionId, value: In
   row = if stamp > row.stamp { Row { value, stamp } } else { Row { ..row, holder: none } }
   _ = @locked.swap_remove(id)
 }
+
+// A node takes part in one plan. A repeat is ignored, or it would await its new rows again.
+pub fn Store.adopt(edit self, take assignment: Assignment) {
+  if @has_plan { return }
+  if assignment.sources.any((id, _) => @rows.has(id) or @in_transit.has(id)) {
+    panic("a plan only moves a row to a node that doesn't have it")
+  }
+
+  @has_plan = true
+  @awaited = assignment.sources
+  @destinations = assignment.destinations
+}
+
+// Gives up a row. Its lock goes with it, so a move never has to wait for a transaction.
+pub fn Store.depart(edit self, id: RowId) {
+  require @rows.has(id), @destinations.has(id)
+  claim not @rows.has(id)
+
+  @in_transit[id] = @rows[id]
+  _ = @rows.swap_remove(id)
+  _ = @locked.swap_remove(id)
+}
+
+// Installs the first copy of a row to arrive, whether it was pulled or sent in the background, and
+// returns false for any other.
+pub fn Store.install(edit self, id: RowId, row: Row) -> Bool {
+  claim result == (old @awaited).has(id)
+  claim if result {
+    @rows.get(id) == row and not @awaited.has(id)
+  } else {
+    identical(self, old self)
+  }
+
+  if not @awaited.has(id) { return false }
+
+  _ = @awaited.swap_remove(id)
+  @rows[id] = row
+  if row.holder is not none { @locked.add(id) }
+  @installs = proof_only(@installs + [id])
+  true
+}
+
+// Drops the last copy of a row that left, once its destination has it on disk.
+pub fn Store.forget(edit self, id: RowId) { _ = @in_transit.swap_remove(id) }

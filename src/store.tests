@@ -1,11 +1,7 @@
 const first = Locker { transaction: 1, coordinator: 0 }
 const second = Locker { transaction: 2, coordinator: 0 }
 
-fn store_with_row() -> Store {
-  var store = Store()
-  store.load(0, 10)
-  store
-}
+fn store_with_row() -> Store { Store(Map.of_pairs([(0, 10)])) }
 
 test "only the holder of a lock can write the row or free it" {
   var store = store_with_row()
@@ -26,4 +22,32 @@ test "a transaction that's replayed late doesn't undo a newer one" {
   }
 
   expect store.rows[0] == Row { value: 12, stamp: 6 }
+}
+
+const arriving = Assignment { sources: Map.of_pairs([(0, 1)]) }
+
+test "only the first copy of a row is installed, even if the plan comes again" {
+  var store = Store(Map())
+  expect not store.install(0, Row { value: 10 })
+
+  store.adopt(arriving)
+  expect store.install(0, Row { value: 10 }) and store.lock(0, first)
+  store.release(0, first.transaction, 11, 5)
+  store.adopt(arriving)
+  expect not store.install(0, Row { value: 10 })
+  expect store.rows[0] == Row { value: 11, stamp: 5 }
+}
+
+test "a lock moves with its row, and the source keeps a copy until it's told to forget it" {
+  var source = store_with_row(), destination = Store(Map())
+  source.adopt(Assignment { destinations: Map.of_pairs([(0, 2)]) })
+  destination.adopt(arriving)
+  expect source.lock(0, first)
+
+  source.depart(0)
+  expect source.rows.is_empty() and source.locked.is_empty()
+  expect destination.install(0, source.in_transit[0]) and not destination.lock(0, second)
+
+  source.forget(0)
+  expect source.in_transit.is_empty()
 }
