@@ -2,12 +2,14 @@
 import ./driver { ClientCount, Driver }
 import ./messages { Address, Envelope, Outbox }
 import ./node { Node }
+import ./owner { Pace }
+import ./plan { Move }
 import ./workload { NodeId, Workload }
 
 pub type Cluster { pub readonly nodes: List<Node>, pub readonly driver: Driver }
 
-pub fn Cluster.new(workload: Workload, clients: ClientCount) -> Cluster {
-  Cluster { nodes: node.start_all(workload), driver: Driver(workload, clients) }
+pub fn Cluster.new(workload: Workload, moves: [Move], clients: ClientCount, pace: Pace) -> Cluster {
+  Cluster { nodes: node.start_all(workload, pace), driver: Driver(workload, moves, clients) }
 }
 
 pub fn Cluster.deliver(edit self, take envelope: Envelope, now: Int) -> Outbox {
@@ -32,7 +34,7 @@ pub fn Cluster.tick(edit self, address: Address, now: Int) -> Outbox {
 
 pub fn Cluster.restart(edit self, id: NodeId) { @nodes[id].restart() }
 
-// Every transaction is decided, and its values are in its rows.
+// Every transaction is decided, its values are in its rows, and every move is complete.
 pub fn Cluster.is_settled(self) -> Bool {
-  @driver.is_done() and @nodes.all(each => each.owner.store.locked.is_empty())
+  @driver.is_done() and @nodes.all(each => each.owner.is_settled())
 }

@@ -1,7 +1,9 @@
 // The database's clients. Each takes the workload's next transaction when its last one is decided.
+// The driver also hands the plan to the nodes.
 import ./crossings
 import ./messages { Outbox, Reply, Submission }
-import ./store { TransactionId }
+import ./plan { Move }
+import ./store { Assignment, TransactionId }
 import ./workload { NodeId, Placement, Workload }
 
 pub type ClientCount = Int where it >= 1
@@ -12,17 +14,27 @@ type Pending { coordinator: NodeId, submission: Submission, started_at: Int }
 pub type Driver {
   workload: read Workload,
   clients: ClientCount,
-  routing: Placement,  // Where the clients take each row to be.
+  moves: List<Move>,
+  unadopted: Map<NodeId, Assignment>,  // The parts of the plan that nodes have yet to acknowledge.
+  routing: Placement,                  // Where the clients take each row to be.
   next_id: TransactionId = 0,
   pending: Map<TransactionId, Pending> = Map(),
   pub readonly latencies: List<Int> = [],  // From submission to reply, for each transaction.
 }
 
-pub fn Driver.new(workload: Workload, clients: ClientCount) -> Driver {
-  Driver { workload, clients, routing: workload.placement }
+pub fn Driver.new(workload: Workload, moves: [Move], clients: ClientCount) -> Driver {
+  var unadopted = Map<NodeId, Assignment>()
+  for move in moves {
+    unadopted.get_or_insert(move.from, Assignment {}).destinations[move.row] = move.to
+    unadopted.get_or_insert(move.to, Assignment {}).sources[move.row] = move.from
+  }
+
+  Driver { workload, clients, moves, unadopted, routing: workload.placement }
 }
 
-pub fn Driver.is_done(self) -> Bool { @latencies.size == @workload.transactions.size }
+pub fn Driver.is_done(self) -> Bool {
+  @latencies.size == @workload.transactions.size and @unadopted.is_empty()
+}
 
 pub fn Driver.receive(edit self, reply: Reply, now: Int, edit out: Outbox) {
   match reply {
@@ -30,11 +42,17 @@ pub fn Driver.receive(edit self, reply: Reply, now: Int, edit out: Outbox) {
       @latencies.push(now - finished.started_at)
       @start_more(now, edit out)
     }
+
+    // Once every node knows the plan, new transactions look for each row at its destination.
+    :adopted(node) => if @unadopted.swap_remove(node) is not none and @unadopted.is_empty() {
+      for move in @moves { @routing[move.row] = move.to }
+    }
   }
 }
 
 // The first tick starts the work.
 pub fn Driver.tick(edit self, now: Int, edit out: Outbox) {
+  for node, assignment in @unadopted { out.send(node, :adopt(assignment)) }
   for _, each in @pending { out.send(each.coordinator, :submit(each.submission)) }
   @start_more(now, edit out)
 }

@@ -1,6 +1,6 @@
 // What nodes and the driver say to each other. Any message may be lost, repeated or overtaken, so
 // each is safe to handle twice, and whoever is waiting for an answer asks again on a timer.
-import ./store { Locker, Stamp, TransactionId }
+import ./store { Assignment, Locker, Row, Stamp, TransactionId }
 import ./transaction { RowId, Transaction }
 import ./workload { NodeId }
 
@@ -16,9 +16,22 @@ pub data Grant { transaction: TransactionId, row: RowId, owner: NodeId, value: I
 // Says what a decided transaction leaves in a row.
 pub data Release { transaction: TransactionId, row: RowId, value: Int, stamp: Stamp }
 
-pub type Message = submit(Submission) | lock(RowId, Locker) | grant(Grant) | release(Release)
+// Why a row was sent.
+pub type Cause = background | pull
 
-pub type Reply = | decided(TransactionId)
+pub data Shipment { id: RowId, row: Row, source: NodeId, cause: Cause }
+
+pub type Message =
+  | submit(Submission)
+  | lock(RowId, Locker)
+  | grant(Grant)
+  | release(Release)
+  | adopt(Assignment)
+  | pull(RowId)  // A transaction is waiting for this row, so send it now.
+  | ship(Shipment)
+  | stored(RowId)  // The row is on its destination's disk.
+
+pub type Reply = decided(TransactionId) | adopted(NodeId)
 
 pub type Envelope = to_node(NodeId, Message) | to_driver(Reply)
 

@@ -2,7 +2,7 @@
 // network.
 import ./coordinator { Coordinator }
 import ./messages { Message, Outbox }
-import ./owner { Owner }
+import ./owner { Owner, Pace }
 import ./store { Stamp, Store }
 import ./transaction { Values }
 import ./workload { Workload }
@@ -10,13 +10,13 @@ import ./workload { Workload }
 pub type Node { pub readonly coordinator: Coordinator, pub readonly owner: Owner }
 
 // Returns the workload's nodes, each with the rows that it starts with.
-pub fn start_all(workload: Workload) -> List<Node> {
+pub fn start_all(workload: Workload, pace: Pace) -> List<Node> {
   var values = List.filled(workload.capacities.size, Values())
   for row, node in workload.placement { values[node][row] = workload.values[row] }
 
   List.filled_by(values.size, node => Node {
     coordinator: Coordinator(node),
-    owner: Owner(node, Store(values[node])),
+    owner: Owner(node, pace, Store(values[node])),
   })
 }
 
@@ -26,6 +26,10 @@ pub fn Node.receive(edit self, take message: Message, now: Stamp, edit out: Outb
     :grant(grant) => @coordinator.granted(grant, now, edit out)
     :lock(row, locker) => @owner.lock(row, locker, edit out)
     :release(release) => @owner.release(release, edit out)
+    :adopt(assignment) => @owner.adopt(assignment, edit out)
+    :pull(row) => @owner.pulled(row, edit out)
+    :ship(shipment) => @owner.receive_row(shipment, edit out)
+    :stored(row) => @owner.stored(row)
   }
 }
 

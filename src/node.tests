@@ -1,5 +1,5 @@
 import ./messages { Envelope, Grant, Release }
-import ./store { Locker, TransactionId }
+import ./store { Assignment, Locker, TransactionId }
 import ./workload { NodeId }
 
 const east = 0
@@ -7,7 +7,7 @@ const west = 1
 
 // Row 0 is on east, with the value 10.
 fn two_nodes() -> List<Node> {
-  start_all(workload.parse("node east 1\nnode west 1\nrow ann east 10"))
+  start_all(workload.parse("node east 1\nnode west 1\nrow ann east 10"), pace: 1)
 }
 
 fn Node.answer(edit self, message: Message) -> List<Envelope> {
@@ -54,4 +54,70 @@ test "a restart keeps the locks and forgets who was waiting" {
   expect nodes[east].on_timer() == [grant_to(5, east, 10, 0)]
   expect nodes[east].answer(release_by(5, 11, 1)).is_empty()
   expect nodes[east].on_timer().is_empty()
+}
+
+const leaving: Message = :adopt(Assignment { destinations: Map.of_pairs([(0, west)]) })
+const arriving: Message = :adopt(Assignment { sources: Map.of_pairs([(0, east)]) })
+const pull: Envelope = :to_node(east, :pull(0))
+const stored: Envelope = :to_node(east, :stored(0))
+
+// The plan moves row 0 from east to west.
+fn two_nodes_with_plan() -> List<Node> {
+  var nodes = two_nodes()
+  _ = nodes[east].answer(leaving)
+  _ = nodes[west].answer(arriving)
+  nodes
+}
+
+fn only_message(envelopes: [Envelope]) -> Message {
+  [:to_node(_, message)] = envelopes else panic("expected one message")
+  message
+}
+
+test "a background copy that's overtaken by a pull isn't installed, even after a restart" {
+  var nodes = two_nodes_with_plan()
+  slow_copy = only_message(nodes[east].on_timer())
+  expect nodes[west].answer(lock_for(5)) == [pull]
+
+  pulled_copy = only_message(nodes[east].answer(:pull(0)))
+  expect nodes[west].answer(pulled_copy) == [grant_to(5, west, 10, 0), stored]
+  _ = nodes[west].answer(release_by(5, 11, 1))
+
+  nodes[west].restart()
+  _ = nodes[west].answer(arriving)
+  expect nodes[west].answer(slow_copy) == [stored]
+  expect nodes[west].answer(lock_for(6)) == [grant_to(6, west, 11, 1)]
+}
+
+test "a pull and a row are each sent again until they're answered" {
+  var nodes = two_nodes_with_plan()
+  _ = nodes[west].answer(lock_for(5))
+  expect nodes[west].on_timer() == [pull]
+
+  _ = nodes[east].answer(:pull(0))
+  nodes[east].restart()
+  expect only_message(nodes[east].on_timer()) is :ship(_)
+
+  _ = nodes[east].answer(:stored(0))
+  expect nodes[east].on_timer().is_empty() and nodes[east].answer(:pull(0)).is_empty()
+}
+
+test "a locked row moves with its lock, and requests follow it" {
+  var nodes = two_nodes_with_plan()
+  _ = nodes[east].answer(lock_for(5))
+  _ = nodes[east].answer(lock_for(6))
+  sent = nodes[east].answer(:pull(0))
+  expect sent[1..] == [:to_node(west, lock_for(6))]
+  expect nodes[east].answer(lock_for(7)) == [:to_node(west, lock_for(7))]
+  expect nodes[east].answer(release_by(5, 11, 1)).is_empty()
+  expect nodes[west].answer(only_message(sent[..1])) == [grant_to(5, west, 10, 0), stored]
+}
+
+test "a node that doesn't have the plan neither gives up a row nor acknowledges one" {
+  var nodes = two_nodes()
+  expect nodes[east].answer(:pull(0)).is_empty()
+
+  _ = nodes[east].answer(leaving)
+  shipment = only_message(nodes[east].on_timer())
+  expect nodes[west].answer(shipment).is_empty()
 }

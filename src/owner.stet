@@ -1,40 +1,124 @@
-// A node's rules for the rows that it holds: who gets each lock next.
+// A node's rules for the rows that it holds: who gets each lock next, and how rows move to and from
+// other nodes. A row is sent in the background when its turn comes, or at once if it's pulled.
 import sorted { SortedMap }
-import ./messages { Grant, Outbox, Release }
-import ./store { Locker, Store, TransactionId }
+import ./messages { Cause, Grant, Outbox, Release, Shipment }
+import ./store { Assignment, Locker, Store, TransactionId }
 import ./transaction { RowId }
 import ./workload { NodeId }
 
 // The transactions that want one row, each with its coordinator. The oldest goes first.
 type Queue = SortedMap<TransactionId, NodeId>
 
+// How many rows a node's background move may have on their way at once.
+pub type Pace = Int where it >= 1
+
 pub type Owner {
   node: NodeId,
-  pub readonly store: Store,           // On disk.
+  pace: Pace,
+  pub readonly store: Store,  // On disk.
   waiting: Map<RowId, Queue> = Map(),  // In memory. No queue is empty.
+  cursor: Size = 0,  // In memory. How far the background move is through the store's destinations.
 }
 
-pub fn Owner.new(node: NodeId, take store: Store) -> Owner { Owner { node, store } }
+pub fn Owner.new(node: NodeId, pace: Pace, take store: Store) -> Owner {
+  Owner { node, pace, store }
+}
 
 // Each waiting transaction's coordinator asks again.
-pub fn Owner.restart(edit self) { @waiting.clear() }
+pub fn Owner.restart(edit self) {
+  @waiting.clear()
+  @cursor = 0
+}
+
+// No row is locked, or has yet to finish moving here.
+pub fn Owner.is_settled(self) -> Bool {
+  @store.locked.is_empty() and @store.awaited.is_empty() and @store.in_transit.is_empty()
+}
 
 pub fn Owner.lock(edit self, row: RowId, locker: Locker, edit out: Outbox) {
-  if @store.lock(row, locker) { return @send_grant(row, edit out) }
+  if @store.rows.has(row) {
+    if @store.lock(row, locker) { return @send_grant(row, edit out) }
+  } else if @store.destinations.get(row) is some(destination) {
+    return out.send(destination, :lock(row, locker))
+  } else if not @waiting.has(row) {
+    @request_row(row, edit out)
+  }
 
   _ = @waiting.get_or_insert_by(row, () => Queue.new()).put(locker.transaction, locker.coordinator)
 }
 
+// If the row has left, so has its lock, and its new owner will ask for the release again.
 pub fn Owner.release(edit self, release: Release, edit out: Outbox) {
   Release { transaction, row, value, stamp } = release
+  if not @store.rows.has(row) { return }
+
   @store.release(row, transaction, value, stamp)
   @serve_next(row, edit out)
 }
+
+pub fn Owner.adopt(edit self, take assignment: Assignment, edit out: Outbox) {
+  @store.adopt(assignment)
+  out.reply(:adopted(@node))
+}
+
+pub fn Owner.pulled(edit self, row: RowId, edit out: Outbox) {
+  if @store.rows.has(row) and @store.destinations.has(row) {
+    @hand_over(row, :pull, edit out)
+  } else if @store.in_transit.has(row) {
+    @ship(row, :pull, edit out)
+  }
+}
+
+pub fn Owner.receive_row(edit self, shipment: Shipment, edit out: Outbox) {
+  id = shipment.id
+  if @store.install(id, shipment.row) {
+    @send_grant(id, edit out)
+    @serve_next(id, edit out)
+  }
+
+  // A node that doesn't have the plan yet hasn't kept the row, so its source has to send it again.
+  if @store.rows.has(id) { out.send(shipment.source, :stored(id)) }
+}
+
+pub fn Owner.stored(edit self, row: RowId) { @store.forget(row) }
 
 // A coordinator answers a grant with a release once it has decided. So repeating the grants makes
 // up for a lost grant, a lost release, and a lock that a late request took by mistake.
 pub fn Owner.tick(edit self, edit out: Outbox) {
   for row in @store.locked { @send_grant(row, edit out) }
+  for row, _ in @waiting { @request_row(row, edit out) }
+  @move_in_background(edit out)
+}
+
+// Pulls a row, if it's one that this node is waiting for.
+fn Owner.request_row(self, row: RowId, edit out: Outbox) {
+  if @store.awaited.get(row) is some(source) { out.send(source, :pull(row)) }
+}
+
+// This also sends again any pulled row that isn't acknowledged, since it may have been lost.
+fn Owner.move_in_background(edit self, edit out: Outbox) {
+  for row, _ in @store.in_transit { @ship(row, :background, edit out) }
+
+  while @store.in_transit.size < @pace and @cursor < @store.destinations.size {
+    row = @store.destinations.key_at(@cursor)
+    @cursor += 1
+    if @store.rows.has(row) { @hand_over(row, :background, edit out) }
+  }
+}
+
+// Sends a row away, followed by the transactions that were waiting for it.
+fn Owner.hand_over(edit self, row: RowId, cause: Cause, edit out: Outbox) {
+  @store.depart(row)
+  @ship(row, cause, edit out)
+  queue = @waiting.swap_remove(row) else return
+  for (transaction, coordinator) in queue.pairs() {
+    @lock(row, Locker { transaction, coordinator }, edit out)
+  }
+}
+
+fn Owner.ship(self, id: RowId, cause: Cause, edit out: Outbox) {
+  shipment = Shipment { id, row: @store.in_transit[id], source: @node, cause }
+  out.send(@store.destinations[id], :ship(shipment))
 }
 
 fn Owner.serve_next(edit self, row: RowId, edit out: Outbox) {

@@ -4,6 +4,8 @@ import ./cluster { Cluster }
 import ./driver { ClientCount }
 import ./messages { Address, Envelope, Outbox }
 import ./network { Faults, Network, Traffic }
+import ./owner { Pace }
+import ./plan { Move }
 import ./workload { Workload }
 
 // These are in milliseconds.
@@ -14,6 +16,7 @@ const max_downtime = 30
 pub data Settings {
   seed: Int = 1,
   clients: ClientCount = 4,
+  pace: Pace = 1,
   faults: Faults = Faults {},
   restarts: Size = 0,  // There are fewer if the work is done first.
 }
@@ -28,9 +31,10 @@ type Simulation {
   restarts: Int = 0,
 }
 
-pub fn run(workload: Workload, settings: Settings) -> Run {
+// The moves have to be those of an accepted plan, or none.
+pub fn run(workload: Workload, moves: [Move], settings: Settings) -> Run {
   var simulation = Simulation {
-    cluster: Cluster(workload, settings.clients),
+    cluster: Cluster(workload, moves, settings.clients, settings.pace),
     network: Network(settings.faults, random.stream(settings.seed, 0)),
     crash_rng: random.stream(settings.seed, 1),
     down_until: List.filled(workload.capacities.size, 0),

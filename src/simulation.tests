@@ -1,5 +1,6 @@
 import ./crossings
 import ./model
+import ./planner
 import ./samples
 
 const stormy = Faults { loss: 30, repeats: 30, lag: 30 }
@@ -11,18 +12,26 @@ fn sample_for(seed: Int) -> Workload {
 
 test "clients that share rows get a serial outcome, through faults and restarts" (seed: u32) {
   sample = sample_for(seed)
-  finished = run(sample, Settings { seed, clients: 5, faults: stormy, restarts: 20 })
+  finished = run(sample, [], Settings { seed, clients: 5, faults: stormy, restarts: 20 })
   model.expect_serial_outcome(sample, finished.cluster, sample.placement)
   expect finished.traffic.lost > 0 and finished.restarts > 0
 }
 
 test "with one client and no faults, each crossing costs one round trip" (seed: u32) {
   sample = sample_for(seed)
-  latencies = run(sample, Settings { clients: 1 }).cluster.driver.latencies
+  latencies = run(sample, [], Settings { clients: 1 }).cluster.driver.latencies
   expect latencies.sum() == 2 * (30 + crossings.total(sample.transactions, sample.placement))
 }
 
 test "an empty workload ends at once" {
-  finished = run(Workload {}, Settings { restarts: 5 })
+  finished = run(Workload {}, [], Settings { restarts: 5 })
   expect finished.traffic == Traffic {} and finished.restarts == 0
+}
+
+test "rows that move under running transactions keep a serial outcome" (seed: u32) {
+  sample = sample_for(seed)
+  chosen = planner.make_plan(sample) else return
+  faults = each(Faults {}, stormy)
+  finished = run(sample, chosen.moves, Settings { seed, clients: 5, faults, restarts: each(0, 20) })
+  model.expect_serial_outcome(sample, finished.cluster, chosen.placement)
 }
