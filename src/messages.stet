@@ -42,11 +42,19 @@ pub fn Envelope.address(self) -> Address {
   }
 }
 
+// What a node tells the simulation, for its report.
+pub type Note =
+  | missed(row: RowId, transaction: TransactionId)  // The row has left, or has yet to arrive.
+  | installed(row: RowId, cause: Cause, node: NodeId, rows_on_disk: Int)
+  | ignored_copy  // A row came again after it was installed.
+
 // What one step of a node sends. It leaves only after the step's changes are on disk.
-pub data Outbox { envelopes: List<Envelope> = [] }
+pub data Outbox { envelopes: List<Envelope> = [], notes: List<Note> = [] }
 
 pub fn Outbox.send(edit self, to: NodeId, take message: Message) {
   @envelopes.push(:to_node(to, message))
 }
 
 pub fn Outbox.reply(edit self, reply: Reply) { @envelopes.push(:to_driver(reply)) }
+
+pub fn Outbox.note(edit self, note: Note) { @notes.push(note) }

@@ -38,10 +38,10 @@ pub fn Owner.is_settled(self) -> Bool {
 pub fn Owner.lock(edit self, row: RowId, locker: Locker, edit out: Outbox) {
   if @store.rows.has(row) {
     if @store.lock(row, locker) { return @send_grant(row, edit out) }
-  } else if @store.destinations.get(row) is some(destination) {
-    return out.send(destination, :lock(row, locker))
-  } else if not @waiting.has(row) {
-    @request_row(row, edit out)
+  } else {
+    out.note(:missed(row, locker.transaction))
+    if @store.destinations.get(row) is some(to) { return out.send(to, :lock(row, locker)) }
+    if not @waiting.has(row) { @request_row(row, edit out) }
   }
 
   _ = @waiting.get_or_insert_by(row, () => Queue.new()).put(locker.transaction, locker.coordinator)
@@ -72,8 +72,11 @@ pub fn Owner.pulled(edit self, row: RowId, edit out: Outbox) {
 pub fn Owner.receive_row(edit self, shipment: Shipment, edit out: Outbox) {
   id = shipment.id
   if @store.install(id, shipment.row) {
+    out.note(:installed(id, shipment.cause, @node, @store.rows.size + @store.in_transit.size))
     @send_grant(id, edit out)
     @serve_next(id, edit out)
+  } else if @store.rows.has(id) {
+    out.note(:ignored_copy)
   }
 
   // A node that doesn't have the plan yet hasn't kept the row, so its source has to send it again.

@@ -3,6 +3,7 @@ import random
 import ./cluster { Cluster }
 import ./driver { ClientCount }
 import ./messages { Address, Envelope, Outbox }
+import ./meter { Meter }
 import ./network { Faults, Network, Traffic }
 import ./owner { Pace }
 import ./plan { Move }
@@ -21,11 +22,12 @@ pub data Settings {
   restarts: Size = 0,  // There are fewer if the work is done first.
 }
 
-pub data Run { cluster: Cluster, traffic: Traffic, restarts: Int }
+pub data Run { cluster: Cluster, meter: Meter, traffic: Traffic, restarts: Int }
 
 type Simulation {
   cluster: Cluster,
   network: Network,
+  meter: Meter = Meter(),
   crash_rng: random.Rng,
   down_until: List<Int>,  // For each node.
   restarts: Int = 0,
@@ -52,6 +54,7 @@ pub fn run(workload: Workload, moves: [Move], settings: Settings) -> Run {
 
   Run {
     cluster: simulation.cluster,
+    meter: simulation.meter,
     traffic: simulation.network.traffic,
     restarts: simulation.restarts,
   }
@@ -76,6 +79,7 @@ fn Simulation.tick_at(edit self, address: Address) {
 }
 
 fn Simulation.send(edit self, from: Address, take out: Outbox) {
+  for note in out.notes { @meter.record(note, @network.now) }
   for envelope in take out.envelopes { @network.send(from, envelope) }
 }
 

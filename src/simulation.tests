@@ -1,5 +1,6 @@
 import ./crossings
 import ./model
+import ./meter { Arrival }
 import ./planner
 import ./samples
 
@@ -34,4 +35,28 @@ test "rows that move under running transactions keep a serial outcome" (seed: u3
   faults = each(Faults {}, stormy)
   finished = run(sample, chosen.moves, Settings { seed, clients: 5, faults, restarts: each(0, 20) })
   model.expect_serial_outcome(sample, finished.cluster, chosen.placement)
+  expect finished.meter.arrivals.keys().sorted() == chosen.moves.map(move => move.row)
+}
+
+test "a transaction that needs a row pulls it, and waits one round trip" {
+  sample = workload.parse("""
+    node east 3
+    node west 2
+    row ann east 0
+    row bo east 0
+    row cy east 0
+    txn add cy 1
+    txn add bo 1
+    """)
+  finished = run(
+    sample,
+    [Move { row: 0, from: 0, to: 1 }, Move { row: 1, from: 0, to: 1 }],
+    Settings { clients: 1 },
+  )
+  expect finished.meter.arrivals == Map.of_pairs([
+    (1, Arrival { time: 5, cause: :pull }),
+    (0, Arrival { time: 11, cause: :background }),
+  ])
+  expect finished.meter.delays == Map.of_pairs([(1, 2)])
+  expect finished.cluster.driver.latencies == [2, 4]
 }
