@@ -5,7 +5,7 @@ import ./store { TransactionId }
 import ./transaction { Abort, RowId, Values }
 import ./workload { NodeId, Placement, Workload }
 
-pub data Record { id: TransactionId, decision: read Decision }
+pub data Record { id: TransactionId, decision: Decision }
 
 pub data FinalRow { id: RowId, node: NodeId, value: Int }
 

@@ -2,17 +2,41 @@
 import cli
 import io
 import system
+import ./driver { ClientCount }
+import ./experiment
+import ./history { Violation }
+import ./network { Faults, Percent }
+import ./owner { Pace }
 import ./planner
 import ./report
+import ./simulation { Settings }
 import ./workload { Workload }
 
 // Regroups the rows of a simulated database, so that rows which are used together share a node.
 type Command =
   | plan(workload: cli.FileOrDash)  // print the moves that would reduce a workload's crossings
+  | run(workload: cli.FileOrDash, Options)  // plan, and make the moves while the workload runs
+
+data Options {
+  clients: ClientCount = 4,  // how many transactions run at once
+  pace: Pace = 1,            // how many rows each node sends in the background every 10 ms
+  loss: Percent = 0,         // percent of messages that are lost
+  repeats: Percent = 0,      // percent of messages that arrive a second time, late
+  lag: Percent = 0,          // percent of messages that take up to 50 ms longer
+  restarts: Size = 0,        // restart a random node up to N times
+  seed: Int = 1,             // the same seed gives the same faults
+  history: Bool,             // also print the recorded order and the final values
+}
 
 Command is cli.Cli
+Options is cli.Cli
 
-type Failure = bad_input(Text) | write_failed(Text)
+fn Options.settings(self) -> Settings {
+  faults = Faults { loss: @loss, repeats: @repeats, lag: @lag }
+  Settings { seed: @seed, clients: @clients, pace: @pace, faults, restarts: @restarts }
+}
+
+type Failure = failed_check(Violation) | bad_input(Text) | write_failed(Text)
 
 fn read_workload(file: cli.FileOrDash) -> Workload {
   bytes = io.reader_or_stdin(file.path()).read_all() catch e { fail Failure.bad_input("{e}") }
@@ -34,6 +58,16 @@ fn execute(command: Command) {
       observed = read_workload(file)
       print(report.plan_text(observed, planner.make_plan(observed)))
     }
+    :run(file, options) => {
+      observed = read_workload(file)
+      accepted = planner.make_plan(observed)
+      outcome = experiment.conduct(observed, accepted, options.settings()) catch violation {
+        fail Failure.failed_check(violation)
+      }
+
+      print(report.plan_text(observed, accepted))
+      print(report.experiment_text(observed, outcome, options.history))
+    }
   }
 }
 
@@ -45,6 +79,7 @@ fn main() -> u8 {
   command = cli.read<Command>("regroup") catch e { return cli.report(e) }
   execute(command) catch failure {
     return match failure {
+      :failed_check(violation) => report_error(1, "a run ended wrongly: {violation.message}")
       :bad_input(message) => report_error(2, message)
       :write_failed(message) => report_error(3, message)
     }

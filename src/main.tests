@@ -28,6 +28,38 @@ const no_plan = """
 
   """
 
+const pair_run = """
+
+  Run     Mean latency  Slowest
+  before       4.00 ms     4 ms
+  moving       3.33 ms     4 ms
+  after        2.00 ms     2 ms
+
+  Delay caused by moving: 2 ms in all, over 1 transaction, at most 2 ms
+  Rows moved: 1 pulled early, 0 in the background, the last at 7 ms
+  Late copies ignored: 0
+  Messages: 18 sent, 0 lost, 0 repeated, 0 lagged
+  Restarts: 0
+  Transactions: 2 committed, 1 aborted
+  Checked: the final values match running them one at a time in their recorded order.
+
+  """
+
+const pair_history = """
+
+  Recorded order:
+    txn 1 committed: ann=6 bo=4
+    txn 2 aborted: too little to transfer
+    txn 3 committed: ann=7 bo=4
+
+  Final values:
+    ann=7 on west
+    bo=4 on west
+
+  """
+
+const households: [u8] = embed "../examples/households.txt"
+
 fn with_tool(scene: fn()) {
   scenarios.run(main, autostart: false, files: [("pair", pair)], scene)
 }
@@ -37,6 +69,47 @@ test "plan prints the moves, or says that there are none" with scenarios {
     expect run_command("plan pair") == CommandResult { stdout: pair_plan }
     expect run_command("plan -", input: pair.replace("west 2", "west 1"))
       == CommandResult { stdout: no_plan }
+  })
+}
+
+test "run reports the crossings, the delay and, if asked, the history" with scenarios {
+  with_tool(() => {
+    expect run_command("run pair --clients 1") == CommandResult { stdout: pair_plan + pair_run }
+    expect run_command("run pair --clients 1 --history")
+      == CommandResult { stdout: pair_plan + pair_run + pair_history }
+  })
+}
+
+test "with no plan, run still runs the transactions" with scenarios {
+  with_tool(() => {
+    output =
+      run_command("run - --clients 1 --history", input: pair.replace("west 2", "west 1")).stdout
+    expect output.starts_with(no_plan) and output.contains("Delay caused by moving: none\n")
+    expect output.ends_with(pair_history.replace("ann=7 on west", "ann=7 on east"))
+    expect run_command("run -", input: "").stdout.contains("Transactions: 0 committed, 0 aborted\n")
+  })
+}
+
+test "faults change the timing, but not what a single client's transactions do" with scenarios {
+  with_tool(() => {
+    command = "run pair --clients 1 --history --loss 60 --repeats 40 --lag 40 --restarts 2 --seed {each(0..5)}"
+    output = run_command(command).stdout
+    expect output.ends_with(pair_history) and output.contains("Restarts: 2\n")
+    expect not output.contains(" 0 lost")
+    expect run_command(command).stdout == output
+  })
+}
+
+test "a node that needs extra room during the moves is reported" with scenarios {
+  with_tool(() => {
+    expect run_command("run -", input: households).stdout
+      .contains("Extra room used while moving: 1 row on east\n")
+  })
+}
+
+test "options with which a run could never end are refused" with scenarios {
+  with_tool(() => {
+    expect run_command("run pair {each("--loss 100", "--clients 0", "--pace 0")}").exit_code == 2
   })
 }
 

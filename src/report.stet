@@ -1,6 +1,10 @@
 // The text that the commands print.
 import unicode
 import ./crossings
+import ./experiment { Experiment, Trial }
+import ./history { History }
+import ./meter { Meter }
+import ./network
 import ./plan { Plan }
 import ./workload { Workload }
 
@@ -29,4 +33,91 @@ fn node_table(workload: Workload, chosen: Plan) -> Text {
   }
 
   unicode.format_table(rows, [:left, :right, :right, :right])
+}
+
+// The details are those of the run in which rows moved, if there was one.
+pub fn experiment_text(workload: Workload, outcome: Experiment, with_history: Bool) -> Text {
+  match outcome {
+    :unmoved(only) => "\n"
+      + latency_table([timing("unmoved", only)])
+      + "\nDelay caused by moving: none\n"
+      + trial_text(workload, only, with_history)
+    :moved(before, during, after) => {
+      timings = [timing("before", before), timing("moving", during), timing("after", after)]
+      "\n"
+        + latency_table(timings)
+        + "\n"
+        + moving_text(workload, during.meter)
+        + trial_text(workload, during, with_history)
+    }
+  }
+}
+
+fn latency_table(timings: [List<Text>]) -> Text {
+  var rows: List<List<Text>> = [["Run", "Mean latency", "Slowest"]]
+  rows.extend(timings)
+  unicode.format_table(rows, [:left, :right, :right])
+}
+
+fn timing(name: Str, trial: Trial) -> List<Text> {
+  slowest = trial.latencies.max() else return [name, "-", "-"]
+  mean = F64(trial.latencies.sum()) / F64(trial.latencies.size)
+  [name, "{mean.to_fixed(2)} ms", "{slowest} ms"]
+}
+
+fn moving_text(workload: Workload, meter: Meter) -> Text {
+  delays = meter.delays.values().filter(delay => delay > 0)
+  var text = "Delay caused by moving: "
+  text += if delays.max() is some(longest) {
+    "{delays.sum()} ms in all, over {delays.size.with_noun("transaction", "transactions")}, at most {longest} ms\n"
+  } else {
+    "none\n"
+  }
+
+  pulled = meter.arrivals.count((_, arrival) => arrival.cause == :pull)
+  finished_at =
+    meter.arrivals.map((_, arrival) => arrival.time).max() else panic("a plan has a move")
+  text += "Rows moved: {pulled} pulled early, {meter.arrivals.size - pulled} in the background, the last at {finished_at} ms\n"
+  text += "Late copies ignored: {meter.ignored_copies}\n"
+  for node, capacity in workload.capacities {
+    if meter.peak_rows.get(node) is some(peak) and peak > capacity {
+      text += "Extra room used while moving: {(peak - capacity).with_noun("row", "rows")} on {workload.node_names[node]}\n"
+    }
+  }
+
+  text
+}
+
+fn trial_text(workload: Workload, trial: Trial, with_history: Bool) -> Text {
+  network.Traffic { sent, lost, repeated, lagged } = trial.traffic
+  records = trial.history.records
+  aborted = records.count(record => record.decision.abort is not none)
+  var text = "Messages: {sent} sent, {lost} lost, {repeated} repeated, {lagged} lagged\n"
+  text += "Restarts: {trial.restarts}\n"
+  text += "Transactions: {records.size - aborted} committed, {aborted} aborted\n"
+  text += "Checked: the final values match running them one at a time in their recorded order.\n"
+  if with_history { text += history_text(workload, trial.history) }
+  text
+}
+
+// Transactions are numbered from 1, in the workload's order.
+fn history_text(workload: Workload, history: History) -> Text {
+  var text = "\nRecorded order:\n"
+  for record in history.records {
+    text += "  txn {record.id + 1} "
+    if record.decision.abort is some(abort) {
+      text += "aborted: {abort.reason}\n"
+    } else {
+      rows = workload.transactions[record.id].rows
+      values = rows.map(row => "{workload.row_names[row]}={record.decision.values[row]}")
+      text += "committed: {values.join(" ")}\n"
+    }
+  }
+
+  text += "\nFinal values:\n"
+  for row in history.rows {
+    text += "  {workload.row_names[row.id]}={row.value} on {workload.node_names[row.node]}\n"
+  }
+
+  text
 }

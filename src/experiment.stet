@@ -1,0 +1,38 @@
+// Runs a workload before, during and after a plan's moves, so that the three can be compared.
+import ./history { History }
+import ./meter { Meter }
+import ./network { Traffic }
+import ./plan { Move, Plan }
+import ./simulation { Settings }
+import ./workload { Placement, Workload }
+
+// One run that has passed the check of its history.
+pub data Trial {
+  history: History,
+  latencies: List<Int>,
+  meter: Meter,
+  traffic: Traffic,
+  restarts: Int,
+}
+
+pub type Experiment =
+  | unmoved(Trial)  // There was no plan.
+  | moved(before: Trial, during: Trial, after: Trial)
+
+// Each run starts from the workload's own values. This fails with a history.Violation if any run
+// ends wrongly, which would be a bug in the nodes' rules.
+pub fn conduct(workload: Workload, accepted: Plan?, settings: Settings) -> Experiment {
+  before = trial(workload, [], workload.placement, settings)
+  chosen = accepted else return :unmoved(before)
+  during = trial(workload, chosen.moves, chosen.placement, settings)
+  after =
+    trial(Workload { ..workload, placement: chosen.placement }, [], chosen.placement, settings)
+  :moved(before, during, after)
+}
+
+fn trial(workload: Workload, moves: [Move], ending: Placement, settings: Settings) -> Trial {
+  simulation.Run { cluster, meter, traffic, restarts } = simulation.run(workload, moves, settings)
+  history = History.of(cluster.nodes)
+  history.check(workload, ending)
+  Trial { history, latencies: cluster.driver.latencies, meter, traffic, restarts }
+}
