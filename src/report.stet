@@ -15,7 +15,7 @@ pub fn plan_text(workload: Workload, accepted: Plan?) -> Text {
   }
 
   var text = "Crossings: {chosen.crossings_before} before, {chosen.crossings_after} after\n"
-  text += "Plan: {chosen.moves.size.with_noun("move", "moves")}\n"
+  text += "Plan: {counted(chosen.moves.size, "move")}\n"
   nodes = workload.node_names
   for move in chosen.moves {
     text += "  {workload.row_names[move.row]}: {nodes[move.from]} -> {nodes[move.to]}\n"
@@ -69,7 +69,7 @@ fn moving_text(workload: Workload, meter: Meter) -> Text {
   delays = meter.delays.values().filter(delay => delay > 0)
   var text = "Delay caused by moving: "
   text += if delays.max() is some(longest) {
-    "{delays.sum()} ms in all, over {delays.size.with_noun("transaction", "transactions")}, at most {longest} ms\n"
+    "{delays.sum()} ms in all, over {counted(delays.size, "transaction")}, at most {longest} ms\n"
   } else {
     "none\n"
   }
@@ -81,7 +81,7 @@ fn moving_text(workload: Workload, meter: Meter) -> Text {
   text += "Late copies ignored: {meter.ignored_copies}\n"
   for node, capacity in workload.capacities {
     if meter.peak_rows.get(node) is some(peak) and peak > capacity {
-      text += "Extra room used while moving: {(peak - capacity).with_noun("row", "rows")} on {workload.node_names[node]}\n"
+      text += "Extra room used while moving: {counted(peak - capacity, "row")} on {workload.node_names[node]}\n"
     }
   }
 
@@ -120,4 +120,9 @@ fn history_text(workload: Workload, history: History) -> Text {
   }
 
   text
+}
+
+// Unlike `with_noun`, this writes no commas, as with the report's other numbers.
+fn counted(count: Int, noun: Str) -> Text {
+  if count == 1 { "1 {noun}" } else { "{count} {noun}s" }
 }
