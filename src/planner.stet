@@ -1,5 +1,6 @@
 // Searches for a placement with fewer crossings. It only proposes, and plan.accept decides.
 import ./clusters
+import ./crossings { exact_crossings }
 import ./layout { Layout }
 import ./plan { Plan }
 import ./transaction { RowId }
@@ -11,6 +12,13 @@ const partners_to_try = 16
 
 // Returns none if the search found nothing better than the workload's own placement.
 pub fn make_plan(workload: Workload) -> Plan? {
+  claim if result is some(chosen) {
+    exact_crossings(workload.transactions, chosen.placement)
+        < exact_crossings(workload.transactions, workload.placement)
+      and plan.is_within_capacity(chosen.placement, workload.capacities)
+      and plan.are_moves_between(chosen.moves, workload.placement, chosen.placement)
+  }
+
   graph = UsageGraph.of(workload)
   starts = [workload.placement, clusters.packed(workload, graph)]
   plans = starts.filter_map(start => plan.accept(workload, refined(workload, graph, start)))
