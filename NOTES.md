@@ -5,7 +5,10 @@
   most of its rows, and each of its rows that lives elsewhere is one crossing, since it costs one
   round trip. Counting split pairs of rows would let one wide transaction outweigh all the others.
 - **Does a plan have to fit while rows are moving?** Here it has to fit once they have moved. Two
-  full nodes can't trade rows without one of them holding an extra row for a while.
+  full nodes can't trade rows without one of them holding an extra row for a while, and a pull can
+  bring a row in before another has left. The report names each node that needed extra room.
+- **What do the nodes observe?** The whole supplied workload stands for it. One plan is made from it,
+  and handed to the nodes as the same workload starts to run.
 
 ## Rules that must always hold
 1. A plan that's accepted leaves my workload with strictly fewer crossings.
@@ -15,3 +18,25 @@
    recorded order.
 5. No row is lost, or can be used on two nodes at once, and each ends up where the plan puts it.
 6. Every transaction is decided exactly once, whichever messages are lost and nodes restart.
+
+## Other rules
+- The planner is a heuristic. "No plan" means that it found none, and not that none exists. It counts
+  transactions that will abort, since they lock their rows too.
+- A workload whose rows don't fit their nodes at the start is refused.
+- A name is one word, with no `#`, `;` or control character. Rows and nodes may share a name.
+- Clients take transactions in the file's order, and each waits for its answer before it takes
+  another. So with `--clients 1` they run in that order. With more, the recorded order can differ
+  from it and between runs, and so can the aborts and the final values.
+- An aborted transaction isn't tried again. `--history` numbers transactions from 1.
+- A message takes 1 ms, and whatever is unanswered is sent again every 10 ms. A node's messages to
+  itself take no time and meet no network faults.
+- A transaction's latency runs from its submission to its client's answer.
+- The delay caused by moving counts each wait from the first request that misses the row until the
+  row is installed. Knock-on costs, such as a forwarded request or a longer queue for a lock, show
+  only in the `moving` run's latency.
+- A row counts as pulled early if the copy that was installed was the answer to a pull.
+- Restarts come 1 to 60 ms apart from the start of a run, until there have been `--restarts` of them
+  or the work is done. Each takes a node down for 1 to 30 ms.
+- A restart keeps a node's rows, locks, decisions and plan, and loses its queues and undecided
+  transactions, which are submitted again. Each step of a node reaches its disk whole, before its
+  messages leave. Disks don't fail, and the clients don't restart.
