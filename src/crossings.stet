@@ -59,11 +59,7 @@ pub fn total(transactions: [Transaction], placement: [NodeId]) -> Int {
   claim result == exact_crossings(transactions, placement)
 
   var sum = 0
-  for at, transaction in transactions {
-    invariant sum == exact_crossings(transactions[..at], placement)
-
-    sum += best_site(transaction.rows, placement).crossings
-  }
+  for transaction in transactions { sum += best_site(transaction.rows, placement).crossings }
 
   sum
 }

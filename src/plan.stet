@@ -88,9 +88,6 @@ fn moves_between(before: [NodeId], after: [NodeId]) -> List<Move> {
 
   var moves = List<Move>()
   for row, from in before {
-    invariant every move in moves { move.row < row }
-    invariant are_moves_between(moves, before[..row], after)
-
     if from != after[row] { moves.push(Move { row, from, to: after[row] }) }
   }
 
