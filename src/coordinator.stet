@@ -2,11 +2,17 @@
 // in one write to the log, and only then free the locks.
 import ./messages { Grant, Outbox, Release, Submission }
 import ./store { Locker, Stamp, TransactionId }
-import ./transaction { Abort, RowId, Values }
+import ./transaction { Abort, RowId, Transaction, Values, is_view, run_alone }
 import ./workload { NodeId }
 
 // `values` is what the transaction leaves in each of its rows.
 pub data Decision { stamp: Stamp, abort: Abort?, values: Values }
+
+// It's what the transaction would do if it ran alone on this database.
+pub spec fn Decision.is_right(self, transaction: Transaction, database: [Int]) -> Bool {
+  outcome = run_alone(transaction.steps, database)
+  @abort == outcome.abort and is_view(@values, transaction.rows, outcome.database)
+}
 
 type Running {
   submission: Submission,

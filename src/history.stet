@@ -2,7 +2,9 @@
 import ./coordinator { Decision }
 import ./node { Node }
 import ./store { TransactionId }
-import ./transaction { Abort, RowId, Values }
+import ./transaction {
+  Abort, RowId, Transaction, Values, is_view, run_alone, other_rows_are_untouched,
+}
 import ./workload { NodeId, Placement, Workload }
 
 pub data Record { id: TransactionId, decision: Decision }
@@ -31,29 +33,107 @@ pub fn History.of(nodes: [Node]) -> History {
   History { records, rows }
 }
 
+// The values after running the committed transactions one at a time, in the order of these records.
+pub spec fn serial_values(records: [Record], workload: Workload) -> [Int] {
+  last = records.last() else return workload.values
+  before = serial_values(records[..records.size - 1], workload)
+  transaction = workload.transactions.get(last.id) else return before
+  if last.decision.abort is none { run_alone(transaction.steps, before).database } else { before }
+}
+
+// All that a finished run has to get right.
+pub spec fn History.is_right(self, workload: Workload, placement: [NodeId]) -> Bool {
+  are_decided_once(@records, workload.transactions.size)
+    and are_serial(@records, workload)
+    and are_final_rows(@rows, placement, serial_values(@records, workload))
+}
+
+pub spec fn are_decided_once(records: [Record], transaction_count: Int) -> Bool {
+  is_permutation(records.map(record => Int(record.id)), range_list(0, transaction_count))
+}
+
+// Each commit or abort is the one that the transaction's place in the order gives.
+pub spec fn are_serial(records: [Record], workload: Workload) -> Bool {
+  every at, record in records {
+    workload.transactions.get(record.id) is some(transaction)
+      and record.decision.is_right(transaction, serial_values(records[..at], workload))
+  }
+}
+
+// Each row is there once, on its node and with its value, and there's no other row.
+pub spec fn are_final_rows(rows: [FinalRow], placement: [NodeId], values: [Int]) -> Bool {
+  rows.size == values.size and every id, row in rows {
+    row.id == id and placement.get(id) == row.node and row.value == values[id]
+  }
+}
+
 // Runs the transactions again, one at a time, and fails with a Violation if anything differs.
 pub fn History.check(self, workload: Workload, placement: Placement) {
-  ids = @records.map(record => record.id).sorted()
-  if ids != List.filled_by(workload.transactions.size, id => id) { fail Violation.not_decided_once }
+  claim succeeds == @is_right(workload, placement)
+
+  check_ids(@records, workload.transactions.size)
 
   var values = copy workload.values
-  for record in @records {
-    transaction = workload.transactions[record.id]
-    found: Values = Map.of(transaction.rows, row => (row, values[row]))
-    var abort: Abort? = none
-    left = transaction.run(found) catch reason {
-      abort = reason
-      found
+  for at, record in @records {
+    invariant values == serial_values(@records[..at], workload)
+    invariant every earlier in 0..at {
+      workload.transactions.get(@records[earlier].id) is some(transaction)
+        and @records[earlier].decision.is_right(
+          transaction,
+          serial_values(@records[..earlier], workload),
+        )
     }
 
-    if abort != record.decision.abort or left != record.decision.values {
-      fail Violation.not_serial
-    }
-
-    for row, value in left { values[row] = value }
+    replay(workload.transactions[record.id], record.decision, edit values)
   }
+
+  check_rows(@rows, placement, values)
+}
+
+fn check_ids(records: [Record], transaction_count: Size) {
+  claim succeeds == are_decided_once(records, transaction_count)
+
+  ids = records.map(record => Int(record.id)).sorted()
+  expected = List.filled_by(transaction_count, id => id)
+  prove expected == range_list(0, transaction_count)
+  if ids != expected { fail Violation.not_decided_once }
+}
+
+// Runs one transaction on `values`, and fails if its recorded decision is anything else.
+fn replay(transaction: Transaction, decision: Decision, edit values: List<Int>) {
+  claim succeeds == decision.is_right(transaction, old values)
+  claim if succeeds { values == run_alone(transaction.steps, old values).database }
+
+  spec outcome = run_alone(transaction.steps, old values)
+  found: Values = Map.of(transaction.rows, row => (row, values[row]))
+  prove is_view(found, transaction.rows, values)
+  var abort: Abort? = none
+  left = transaction.run(found) catch reason {
+    abort = reason
+    found
+  }
+
+  prove abort == outcome.abort and is_view(left, transaction.rows, outcome.database)
+  if abort != decision.abort or left != decision.values { fail Violation.not_serial }
+
+  prove every row in 0..values.size {
+    if not left.has(row) { outcome.database.get(row) == values.get(row) }
+  } by {
+    other_rows_are_untouched(transaction.steps, values, row)
+  }
+
+  for row, value in left {
+    invariant values.size == outcome.database.size
+    invariant every id in 0..values.size { _rest.has(id) or values[id] == outcome.database[id] }
+
+    values[row] = value
+  }
+}
+
+fn check_rows(rows: [FinalRow], placement: Placement, values: [Int]) {
+  claim succeeds == are_final_rows(rows, placement, values)
 
   expected =
     List.filled_by(values.size, id => FinalRow { id, node: placement[id], value: values[id] })
-  if @rows != expected { fail Violation.wrong_rows }
+  if rows != expected { fail Violation.wrong_rows }
 }

@@ -39,3 +39,12 @@ test "a history that's wrong in any way fails" {
     value: 7,
   })) fails :wrong_rows
 }
+
+test "a decision that's wrong fails, though the final values are right" {
+  at = each(0, 1)  // The commit, and the abort.
+  expect check_after(history => history.records[at].decision.values[0] += 1) fails :not_serial
+  expect check_after(history => history.records[at].decision.values[2] = 0) fails :not_serial
+  expect check_after(history => history.records[at].decision.values.clear()) fails :not_serial
+  expect check_after(history => history.records[at].decision.abort = :overflow) fails :not_serial
+  expect check_after(history => history.records[1].decision.abort = none) fails :not_serial
+}
