@@ -21,16 +21,94 @@ pub table Violation | message: Str {
   wrong_rows        | "a row is missing, repeated, on the wrong node or has the wrong value"
 }
 
+// It has each decision and each row that's on these nodes, as many times as they do, and no other.
+pub spec fn History.is_of(self, nodes: [Node]) -> Bool {
+  are_records_of(@records, nodes) and is_by_stamp(@records) and are_rows_of(@rows, nodes)
+}
+
+pub spec fn are_records_of(records: [Record], nodes: [Node]) -> Bool {
+  (every id: TransactionId {
+    records.count(record => record.id == id) == nodes.count(node => node.coordinator.log.has(id))
+  })
+    and every record in records {
+      any node in nodes {
+        node.coordinator.log.get(record.id) is some(decision)
+          and identical(decision, record.decision)
+      }
+    }
+}
+
+pub spec fn is_by_stamp(records: [Record]) -> Bool {
+  every at in 1..records.size { records[at - 1].decision.stamp <= records[at].decision.stamp }
+}
+
+pub spec fn are_rows_of(rows: [FinalRow], nodes: [Node]) -> Bool {
+  (every id: RowId {
+    rows.count(row => row.id == id) == nodes.count(node => node.owner.store.rows.has(id))
+  })
+    and every row in rows {
+      row.node < nodes.size and nodes[row.node].owner.store.rows.get(row.id)?.value == row.value
+    }
+}
+
 pub fn History.of(nodes: [Node]) -> History {
-  var records = List<Record>(), rows = List<FinalRow>()
+  claim result.is_of(nodes)
+
+  History { records: records_of(nodes), rows: rows_of(nodes) }
+}
+
+fn records_of(nodes: [Node]) -> List<Record> {
+  claim are_records_of(result, nodes) and is_by_stamp(result)
+
+  var records = List<Record>()
   for at, node in nodes {
-    for id, decision in node.coordinator.log { records.push(Record { id, decision }) }
-    for id, row in node.owner.store.rows { rows.push(FinalRow { id, node: at, value: row.value }) }
+    invariant are_records_of(records, nodes[..at])
+
+    for id, decision in node.coordinator.log {
+      invariant every other: TransactionId {
+        records.count(record => record.id == other)
+          == nodes[..at].count(each => each.coordinator.log.has(other))
+            + if node.coordinator.log.has(other) and not _rest.has(other) { 1 } else { 0 }
+      }
+
+      invariant every record in records {
+        any each in nodes[..at + 1] {
+          each.coordinator.log.get(record.id) is some(logged) and identical(logged, record.decision)
+        }
+      }
+
+      records.push(Record { id, decision })
+    }
   }
 
   records.sort_by(record => (record.decision.stamp, record.id))
+  records
+}
+
+fn rows_of(nodes: [Node]) -> List<FinalRow> {
+  claim are_rows_of(result, nodes)
+
+  var rows = List<FinalRow>()
+  for at, node in nodes {
+    invariant are_rows_of(rows, nodes[..at])
+
+    for id, row in node.owner.store.rows {
+      invariant every other: RowId {
+        rows.count(each => each.id == other)
+          == nodes[..at].count(each => each.owner.store.rows.has(other))
+            + if node.owner.store.rows.has(other) and not _rest.has(other) { 1 } else { 0 }
+      }
+
+      invariant every each in rows {
+        each.node <= at and nodes[each.node].owner.store.rows.get(each.id)?.value == each.value
+      }
+
+      rows.push(FinalRow { id, node: at, value: row.value })
+    }
+  }
+
   rows.sort_by(row => row.id)
-  History { records, rows }
+  rows
 }
 
 // The values after running the committed transactions one at a time, in the order of these records.
@@ -136,4 +214,41 @@ fn check_rows(rows: [FinalRow], placement: Placement, values: [Int]) {
   expected =
     List.filled_by(values.size, id => FinalRow { id, node: placement[id], value: values[id] })
   if rows != expected { fail Violation.wrong_rows }
+}
+
+// If the nodes' history passes the check, each transaction is in the log of exactly one of them.
+pub proof fn each_is_logged_once(
+  nodes: [Node],
+  records: [Record],
+  transaction_count: Size,
+  id: TransactionId,
+) {
+  require are_records_of(records, nodes),
+    are_decided_once(records, transaction_count),
+    id < transaction_count
+  claim nodes.count(node => node.coordinator.log.has(id)) == 1
+
+  spec ids = records.map(record => Int(record.id))
+  permutation_count_of(ids, range_list(0, transaction_count), id)
+  prove range_list(0, transaction_count).count_of(id) == 1
+  prove ids.count_of(id) == records.count(record => record.id == id)
+  prove records.count(record => record.id == id) == 1
+}
+
+// It also has each row on its own node, with its final value, and on no other node.
+pub proof fn each_row_is_in_place(
+  nodes: [Node],
+  rows: [FinalRow],
+  placement: [NodeId],
+  values: [Int],
+  id: RowId,
+) {
+  require are_rows_of(rows, nodes), are_final_rows(rows, placement, values), id < values.size
+  claim nodes[placement[id]].owner.store.rows.get(id)?.value == values[id]
+  claim nodes.count(node => node.owner.store.rows.has(id)) == 1
+
+  prove rows[id].id == id
+
+  count_differs_at(rows, id, row => row.id == id, _ => false)
+  prove rows.count(row => row.id == id) == 1
 }
