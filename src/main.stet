@@ -4,7 +4,7 @@ import io
 import system
 import ./driver { ClientCount }
 import ./experiment
-import ./history { Violation }
+import ./history { History, Violation }
 import ./network { Faults, Percent }
 import ./owner { Pace }
 import ./planner
@@ -53,6 +53,13 @@ fn print(text: Str) {
 }
 
 fn execute(command: Command) {
+  // The report says "Checked", so it's only written for runs that ended rightly.
+  claim before report.experiment_text(observed, outcome, _) {
+    last planner.make_plan(planned) returned accepted
+      and identical(planned, observed)
+      and outcome.is_right(observed, accepted)
+  }
+
   match command {
     :plan(file) => {
       observed = read_workload(file)
