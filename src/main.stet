@@ -82,15 +82,21 @@ fn report_error(exit_code: u8, message: Str) -> u8 {
   io.report(exit_code, "regroup: {system.unquoted_line(message)}")
 }
 
-fn main() -> u8 {
-  command = cli.read<Command>("regroup") catch e { return cli.report(e) }
-  execute(command) catch failure {
-    return match failure {
-      :failed_check(violation) => report_error(1, "a run ended wrongly: {violation.message}")
-      :bad_input(message) => report_error(2, message)
-      :write_failed(message) => report_error(3, message)
-    }
+// Says what went wrong, and returns the exit code.
+fn report_failure(failure: Failure) -> u8 {
+  match failure {
+    :failed_check(violation) => report_error(1, "a run ended wrongly: {violation.message}")
+    :bad_input(message) => report_error(2, message)
+    :write_failed(message) => report_error(3, message)
   }
+}
+
+fn main() -> u8 {
+  // No workload is known to fail the check, so no test of main can show this.
+  claim (result == 1) == (History.check failed _)
+
+  command = cli.read<Command>("regroup") catch e { return cli.report(e) }
+  execute(command) catch failure { return report_failure(failure) }
 
   0
 }

@@ -124,6 +124,17 @@ test "a workload that's missing or wrong exits with 2" with scenarios {
   })
 }
 
+fn report_a_failed_check() -> u8 { report_failure(:failed_check(:not_decided_once)) }
+
+test "a failed check says what was wrong, and exits with 1" with scenarios {
+  scenarios.run(report_a_failed_check, autostart: false, () => {
+    expect run_command("") == CommandResult {
+      exit_code: 1,
+      stderr: "regroup: a run ended wrongly: a transaction wasn't decided exactly once\n",
+    }
+  })
+}
+
 test "a reader that goes away ends the tool with 141" with scenarios {
   with_tool(() => {
     process = start_command("plan pair")
