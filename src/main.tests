@@ -100,11 +100,69 @@ test "faults change the timing, but not what a single client's transactions do" 
   })
 }
 
+// The plan moves all six of east's rows to west. Each transaction has a pair of rows to itself.
+fn six_pairs() -> Text {
+  var text = "node east 6\nnode west 12\n"
+  for n in 0..6 {
+    text += "row a{n} east 1\nrow b{n} west 0\ntxn transfer a{n} b{n} 1\n"
+  }
+
+  text
+}
+
+fn report_on_six_pairs(options: Str) -> Text {
+  run_command("run - {options}", input: six_pairs()).stdout
+}
+
+// Six clients finish before the first row leaves, at 10 ms, so nothing is pulled.
+test "--pace sets how many rows a node sends every 10 ms" with scenarios {
+  with_tool(() => {
+    for (option, last_at) in [("", 61), ("--pace 2", 31), ("--pace 5", 21), ("--pace 6", 11)] {
+      expect report_on_six_pairs("--clients 6 {option}")
+        .contains("Rows moved: 0 pulled early, 6 in the background, the last at {last_at} ms\n")
+    }
+  })
+}
+
+test "each fault's option causes that fault and no other" with scenarios {
+  with_tool(() => {
+    options = ["--loss 50", "--repeats 50", "--lag 50", "--restarts 5"]
+    for chosen, option in options {
+      output = report_on_six_pairs("--clients 6 {option}")
+      for fault, absent in [" 0 lost", " 0 repeated", " 0 lagged", "Restarts: 0\n"] {
+        expect output.contains(absent) == (fault != chosen)
+      }
+    }
+  })
+}
+
+test "another seed gives other faults" with scenarios {
+  with_tool(() => {
+    expect report_on_six_pairs("--loss 50 --seed 2") != report_on_six_pairs("--loss 50 --seed 3")
+  })
+}
+
 test "a node that needs extra room during the moves is reported" with scenarios {
   with_tool(() => {
     expect run_command("run -", input: households).stdout
       .contains("Extra room used while moving: 1 row on east\n")
   })
+}
+
+test "every option reaches the simulation's settings" {
+  options = Options {
+    clients: 2,
+    pace: 3,
+    loss: 4,
+    repeats: 5,
+    lag: 6,
+    restarts: 7,
+    seed: 8,
+    history: false,
+  }
+
+  faults = Faults { loss: 4, repeats: 5, lag: 6 }
+  expect options.settings() == Settings { clients: 2, pace: 3, faults, restarts: 7, seed: 8 }
 }
 
 test "options with which a run could never end are refused" with scenarios {
