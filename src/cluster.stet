@@ -7,6 +7,12 @@ import ./plan { Move }
 import ./workload { NodeId, Workload }
 
 pub type Cluster { pub readonly nodes: List<Node>, pub readonly driver: Driver }
+  claim every method { @follows(old self) }
+
+// No node is added, dropped or replaced.
+pub spec fn Cluster.follows(self, earlier: Cluster) -> Bool {
+  @nodes.size == earlier.nodes.size and every id, each in @nodes { each.follows(earlier.nodes[id]) }
+}
 
 pub fn Cluster.new(workload: Workload, moves: [Move], clients: ClientCount, pace: Pace) -> Cluster {
   Cluster { nodes: node.start_all(workload, pace), driver: Driver(workload, moves, clients) }

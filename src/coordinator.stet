@@ -26,9 +26,11 @@ pub type Coordinator {
   running: Map<TransactionId, Running> = Map(),            // In memory.
 }
   // A decision is final.
-  claim every method {
-    every id, decision in old @log { @log.get(id) is some(kept) and identical(kept, decision) }
-  }
+  claim every method { @keeps_decisions(old self) }
+
+pub spec fn Coordinator.keeps_decisions(self, earlier: Coordinator) -> Bool {
+  every id, decision in earlier.log { @log.get(id) is some(kept) and identical(kept, decision) }
+}
 
 pub fn Coordinator.new(node: NodeId) -> Coordinator { Coordinator { node } }
 

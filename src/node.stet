@@ -8,6 +8,12 @@ import ./transaction { Values }
 import ./workload { Workload }
 
 pub type Node { pub readonly coordinator: Coordinator, pub readonly owner: Owner }
+  // A node keeps its store and its log through every message, timer and restart.
+  claim every method { @follows(old self) }
+
+pub spec fn Node.follows(self, earlier: Node) -> Bool {
+  @owner.store.follows(earlier.owner.store) and @coordinator.keeps_decisions(earlier.coordinator)
+}
 
 // Returns the workload's nodes, each with the rows that it starts with.
 pub fn start_all(workload: Workload, pace: Pace) -> List<Node> {
@@ -41,6 +47,9 @@ pub fn Node.tick(edit self, edit out: Outbox) {
 
 // Loses what was only in memory.
 pub fn Node.restart(edit self) {
+  claim identical(@owner.store, old @owner.store)
+  claim identical(@coordinator.log, old @coordinator.log)
+
   @coordinator.restart()
   @owner.restart()
 }

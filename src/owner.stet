@@ -19,6 +19,7 @@ pub type Owner {
   waiting: Map<RowId, Queue> = Map(),  // In memory. No queue is empty.
   cursor: Size = 0,  // In memory. How far the background move is through the store's destinations.
 }
+  claim every method { @store.follows(old @store) }
 
 pub fn Owner.new(node: NodeId, pace: Pace, take store: Store) -> Owner {
   Owner { node, pace, store }

@@ -32,6 +32,7 @@ type Simulation {
   down_until: List<Int>,  // For each node.
   restarts: Int = 0,
 }
+  claim every method { @cluster.follows(old @cluster) }
 
 // The moves have to be those of an accepted plan, or none.
 pub fn run(workload: Workload, moves: [Move], settings: Settings) -> Run {

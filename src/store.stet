@@ -41,7 +41,7 @@ pub type Store {
     every id, _ in @rows { (old @rows).has(id) or @installs == old @installs + [id] }
   }
   claim every method { (old @installs).is_prefix_of(@installs) }
-  claim @has_plan or (@installs.is_empty() and @awaited.is_empty())
+  claim @has_plan or (@installs.is_empty() and @awaited.is_empty() and @destinations.is_empty())
 
   // A row that has left, or is yet to arrive, can't be used here.
   claim every id, _ in @rows { not @in_transit.has(id) and not @awaited.has(id) }
@@ -64,6 +64,61 @@ pub type Store {
   claim every method {
     every id, row in old @in_transit { not @in_transit.has(id) or @in_transit.get(id) == row }
   }
+
+  claim every method { @follows(old self) }
+
+// This is the earlier store after some more steps, and not a new one or an old copy put in its
+// place. The claims above only cover a store's own methods, so whatever holds one claims this too.
+pub spec fn Store.follows(self, earlier: Store) -> Bool {
+  @remembers_installs(earlier) and @keeps_plan(earlier) and @keeps_rows(earlier)
+}
+
+pub spec fn Store.has_installed(self, id: RowId) -> Bool { @installs.has(id) }
+
+// No install is forgotten, and a row only appears by being installed for the first time.
+spec fn Store.remembers_installs(self, earlier: Store) -> Bool {
+  earlier.installs.is_prefix_of(@installs) and every id, _ in @rows {
+    earlier.rows.has(id) or (@has_installed(id) and not earlier.has_installed(id))
+  }
+}
+
+// A plan stays as it is, and a row is awaited until it's installed. No other row is installed.
+spec fn Store.keeps_plan(self, earlier: Store) -> Bool {
+  if not earlier.has_plan { return true }
+
+  @has_plan and identical(@destinations, earlier.destinations) and every id: RowId {
+    if @has_installed(id) == earlier.has_installed(id) {
+      @awaited.get(id) == earlier.awaited.get(id)
+    } else {
+      earlier.awaited.has(id)
+    }
+  }
+}
+
+// Each row is here with none of its writes undone, unless the plan moves it. None comes in again.
+spec fn Store.keeps_rows(self, earlier: Store) -> Bool {
+  every id, before in earlier.rows {
+    (if @rows.get(id) is some(row) { row.is_as_new_as(before) } else { @destinations.has(id) })
+      and not @awaited.has(id)
+      and @has_installed(id) == earlier.has_installed(id)
+  }
+}
+
+pub spec fn Row.is_as_new_as(self, other: Row) -> Bool {
+  @stamp > other.stamp or (@stamp == other.stamp and @value == other.value)
+}
+
+// So what holds of each step holds of a whole run.
+pub proof fn following_carries_over(first: Store, second: Store, third: Store) {
+  require second.follows(first), third.follows(second)
+  claim third.follows(first)
+}
+
+// Once a row is installed, every later store refuses it, since `install` only takes awaited rows.
+pub proof fn is_never_awaited_again(earlier: Store, later: Store, id: RowId) {
+  require earlier.has_installed(id), later.follows(earlier)
+  claim later.has_installed(id) and not later.awaited.has(id)
+}
 
 pub fn Store.new(values: Values) -> Store {
   var rows = Map<RowId, Row>()
@@ -137,7 +192,7 @@ pub fn Store.depart(edit self, id: RowId) {
 pub fn Store.install(edit self, id: RowId, row: Row) -> Bool {
   claim result == (old @awaited).has(id)
   claim if result {
-    @rows.get(id) == row and not @awaited.has(id)
+    @rows.get(id) == row and @has_installed(id) and not @awaited.has(id)
   } else {
     identical(self, old self)
   }
