@@ -1,6 +1,7 @@
 // One database node. It reacts to a message, a timer or a restart, and knows nothing of the
 // network.
 import ./coordinator { Coordinator }
+import ./handover
 import ./messages { Message, Outbox }
 import ./owner { Owner, Pace }
 import ./store { Stamp, Store }
@@ -12,7 +13,9 @@ pub type Node { pub readonly coordinator: Coordinator, pub readonly owner: Owner
   claim every method { @follows(old self) }
 
 pub spec fn Node.follows(self, earlier: Node) -> Bool {
-  @owner.store.follows(earlier.owner.store) and @coordinator.keeps_decisions(earlier.coordinator)
+  @owner.node == earlier.owner.node
+    and @owner.store.follows(earlier.owner.store)
+    and @coordinator.keeps_decisions(earlier.coordinator)
 }
 
 // Returns the workload's nodes, each with the rows that it starts with.
@@ -27,6 +30,9 @@ pub fn start_all(workload: Workload, pace: Pace) -> List<Node> {
 }
 
 pub fn Node.receive(edit self, take message: Message, now: Stamp, edit out: Outbox) {
+  claim handover.is_step(old @owner.store, @owner.store, old message)
+  claim if (old out).envelopes.is_empty() { handover.may_send_all(@owner, out, old message) }
+
   match take message {
     :submit(submission) => @coordinator.submit(submission, edit out)
     :grant(grant) => @coordinator.granted(grant, now, edit out)
@@ -41,6 +47,9 @@ pub fn Node.receive(edit self, take message: Message, now: Stamp, edit out: Outb
 
 // Repeats whatever hasn't been answered.
 pub fn Node.tick(edit self, edit out: Outbox) {
+  claim handover.is_step(old @owner.store, @owner.store, none)
+  claim if (old out).envelopes.is_empty() { handover.may_send_all(@owner, out, none) }
+
   @coordinator.tick(edit out)
   @owner.tick(edit out)
 }

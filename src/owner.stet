@@ -1,6 +1,7 @@
 // A node's rules for the rows that it holds: who gets each lock next, and how rows move to and from
 // other nodes. A row is sent in the background when its turn comes, or at once if it's pulled.
 import sorted { SortedMap }
+import ./handover
 import ./messages { Cause, Grant, Outbox, Release, Shipment }
 import ./store { Assignment, Locker, Store, TransactionId }
 import ./transaction { RowId }
@@ -13,7 +14,7 @@ type Queue = SortedMap<TransactionId, NodeId>
 pub type Pace = Int where it >= 1
 
 pub type Owner {
-  node: NodeId,
+  pub readonly node: NodeId,
   pace: Pace,
   pub readonly store: Store,  // On disk.
   waiting: Map<RowId, Queue> = Map(),  // In memory. No queue is empty.
@@ -89,8 +90,20 @@ pub fn Owner.stored(edit self, row: RowId) { @store.forget(row) }
 // A coordinator answers a grant with a release once it has decided. So repeating the grants makes
 // up for a lost grant, a lost release, and a lock that a late request took by mistake.
 pub fn Owner.tick(edit self, edit out: Outbox) {
-  for row in @store.locked { @send_grant(row, edit out) }
-  for row, _ in @waiting { @request_row(row, edit out) }
+  claim handover.keeps_rules(old self, self, none, old out, out)
+
+  for row in @store.locked {
+    invariant handover.keeps_rules(old self, self, none, old out, out)
+
+    @send_grant(row, edit out)
+  }
+
+  for row, _ in @waiting {
+    invariant handover.keeps_rules(old self, self, none, old out, out)
+
+    @request_row(row, edit out)
+  }
+
   @move_in_background(edit out)
 }
 
@@ -101,9 +114,18 @@ fn Owner.request_row(self, row: RowId, edit out: Outbox) {
 
 // This also sends again any pulled row that isn't acknowledged, since it may have been lost.
 fn Owner.move_in_background(edit self, edit out: Outbox) {
-  for row, _ in @store.in_transit { @ship(row, :background, edit out) }
+  claim handover.keeps_rules(old self, self, none, old out, out)
+
+  for row, _ in @store.in_transit {
+    invariant handover.keeps_rules(old self, self, none, old out, out)
+
+    @ship(row, :background, edit out)
+  }
 
   while @store.in_transit.size < @pace and @cursor < @store.destinations.size {
+    invariant handover.keeps_rules(old self, self, none, old out, out)
+    invariant every id, kept in @store.rows { (old @store).rows.get(id) == kept }
+
     row = @store.destinations.key_at(@cursor)
     @cursor += 1
     if @store.rows.has(row) { @hand_over(row, :background, edit out) }
@@ -112,10 +134,17 @@ fn Owner.move_in_background(edit self, edit out: Outbox) {
 
 // Sends a row away, followed by the transactions that were waiting for it.
 fn Owner.hand_over(edit self, row: RowId, cause: Cause, edit out: Outbox) {
+  claim handover.keeps_rules(old self, self, none, old out, out)
+  claim every id, kept in @store.rows { (old @store).rows.get(id) == kept }
+
   @store.depart(row)
+  spec departed = @store
   @ship(row, cause, edit out)
   queue = @waiting.swap_remove(row) else return
   for (transaction, coordinator) in queue.pairs() {
+    invariant identical(@store, departed)
+    invariant handover.keeps_rules(old self, self, none, old out, out)
+
     @lock(row, Locker { transaction, coordinator }, edit out)
   }
 }

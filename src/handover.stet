@@ -1,0 +1,78 @@
+// The rules that one node keeps as rows change hands. Only claims use this module.
+import ./messages { Envelope, Message, Outbox }
+import ./owner { Owner }
+import ./store { Store }
+import ./transaction { RowId }
+
+// How a store may change when its node gets this message, or on a timer if there's none.
+pub spec fn is_step(before: Store, after: Store, message: Message?) -> Bool {
+  after.follows(before)
+    and rows_leave_intact(before, after)
+    and rows_arrive_intact(before, after, message)
+    and copies_are_kept(before, after, message)
+    and plan_is_given(before, after, message)
+}
+
+// A row that leaves is kept as a copy, and no copy comes from anywhere else.
+spec fn rows_leave_intact(before: Store, after: Store) -> Bool {
+  (every id, row in before.rows { after.rows.has(id) or after.in_transit.get(id) == row })
+    and every id, row in after.in_transit {
+      before.in_transit.get(id) == row or before.rows.has(id)
+    }
+}
+
+// A row only appears if it was shipped here, and then has the value and the stamp that were sent.
+spec fn rows_arrive_intact(before: Store, after: Store, message: Message?) -> Bool {
+  every id, row in after.rows {
+    before.rows.has(id)
+      or (message is some(:ship(sent))
+        and sent.id == id
+        and sent.row.value == row.value
+        and sent.row.stamp == row.stamp)
+  }
+}
+
+// A copy is kept until it's acknowledged.
+spec fn copies_are_kept(before: Store, after: Store, message: Message?) -> Bool {
+  every id, row in before.in_transit {
+    after.in_transit.get(id) == row or (message is some(:stored(stored)) and stored == id)
+  }
+}
+
+spec fn plan_is_given(before: Store, after: Store, message: Message?) -> Bool {
+  every id, to in after.destinations {
+    before.destinations.get(id) == to
+      or (message is some(:adopt(given)) and given.destinations.get(id) == to)
+  }
+}
+
+// A node only ships a copy that it has given up, to where its plan says. It only acknowledges a row
+// that it was just sent, and has.
+pub spec fn may_send(sender: Owner, envelope: Envelope, received: Message?) -> Bool {
+  match envelope {
+    :to_node(to, :ship(shipment)) => shipment.source == sender.node
+      and sender.store.in_transit.get(shipment.id) == shipment.row
+      and sender.store.destinations.get(shipment.id) == to
+    :to_node(_, :stored(id)) =>
+      received is some(:ship(shipment)) and shipment.id == id and sender.store.rows.has(id)
+    :to_node(_, :adopt(_)) => false
+    else => true
+  }
+}
+
+// One step of a node, or a part of one, keeps all these rules. `out` is what the step has sent.
+pub spec fn keeps_rules(
+  before: Owner,
+  after: Owner,
+  received: Message?,
+  out_before: Outbox,
+  out: Outbox,
+) -> Bool {
+  after.node == before.node
+    and is_step(before.store, after.store, received)
+    and (not may_send_all(before, out_before, received) or may_send_all(after, out, received))
+}
+
+pub spec fn may_send_all(sender: Owner, out: Outbox, received: Message?) -> Bool {
+  every envelope in out.envelopes { may_send(sender, envelope, received) }
+}
