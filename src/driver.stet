@@ -1,6 +1,7 @@
 // The database's clients. Each takes the workload's next transaction when its last one is decided.
 // The driver also hands the plan to the nodes.
 import ./crossings
+import ./custody
 import ./messages { Outbox, Reply, Submission }
 import ./plan { Move }
 import ./store { Assignment, TransactionId }
@@ -21,8 +22,27 @@ pub type Driver {
   pending: Map<TransactionId, Pending> = Map(),
   pub readonly latencies: List<Int> = [],  // From submission to reply, for each transaction.
 }
+  claim every node, assignment in @unadopted {
+    custody.are_from(assignment.destinations, node, @workload.placement)
+  }
+  claim every method { @homes() == (old self).homes() }
+
+// The node that each row started on.
+pub spec fn Driver.homes(self) -> [NodeId] { @workload.placement }
+
+// The driver only submits transactions, and tells nodes where to send their own rows.
+pub spec fn Driver.may_send_all(self, out: Outbox) -> Bool {
+  every envelope in out.envelopes {
+    envelope is :to_node(_, :submit(_))
+      or (envelope is :to_node(node, :adopt(assignment))
+        and custody.are_from(assignment.destinations, node, @homes()))
+  }
+}
 
 pub fn Driver.new(workload: Workload, moves: [Move], clients: ClientCount) -> Driver {
+  require moves.all(move => workload.placement.get(move.row) == move.from and move.to != move.from)
+  claim result.homes() == workload.placement
+
   var unadopted = Map<NodeId, Assignment>()
   for move in moves {
     unadopted.get_or_insert(move.from, Assignment {}).destinations[move.row] = move.to
@@ -37,6 +57,8 @@ pub fn Driver.is_done(self) -> Bool {
 }
 
 pub fn Driver.receive(edit self, reply: Reply, now: Int, edit out: Outbox) {
+  claim if @may_send_all(old out) { @may_send_all(out) }
+
   match reply {
     :decided(id) => if @pending.swap_remove(id) is some(finished) {
       @latencies.push(now - finished.started_at)
@@ -52,12 +74,16 @@ pub fn Driver.receive(edit self, reply: Reply, now: Int, edit out: Outbox) {
 
 // The first tick starts the work.
 pub fn Driver.tick(edit self, now: Int, edit out: Outbox) {
+  claim if @may_send_all(old out) { @may_send_all(out) }
+
   for node, assignment in @unadopted { out.send(node, :adopt(assignment)) }
   for _, each in @pending { out.send(each.coordinator, :submit(each.submission)) }
   @start_more(now, edit out)
 }
 
 fn Driver.start_more(edit self, now: Int, edit out: Outbox) {
+  claim if @may_send_all(old out) { @may_send_all(out) }
+
   while @pending.size < @clients {
     transaction = @workload.transactions.get(@next_id) else return
     coordinator = crossings.best_site(transaction.rows, @routing).node

@@ -28,15 +28,31 @@ pub type Network {
   pub readonly traffic: Traffic = Traffic {},
 }
 
+// The message is on its way.
+pub spec fn Network.carries(self, envelope: Envelope) -> Bool {
+  any each in @events.items() {
+    each.event is :arrival(carried) and identical(carried, envelope)
+  }
+}
+
 pub fn Network.new(faults: Faults, rng: random.Rng) -> Network { Network { faults, rng } }
 
 pub fn Network.schedule(edit self, delay: Int, take event: Event) {
+  claim every other: Envelope {
+    not @carries(other)
+      or (old self).carries(other)
+      or (old event is :arrival(added) and identical(added, other))
+  }
+
   @events.push(Scheduled { time: @now + delay, order: @scheduled_count, event }, is_earlier)
   @scheduled_count += 1
 }
 
 // Moves the clock to the next event, and returns it.
 pub fn Network.next(edit self) -> Event? {
+  claim if result is some(:arrival(envelope)) { (old self).carries(envelope) }
+  claim every other: Envelope { not @carries(other) or (old self).carries(other) }
+
   earliest = try @events.pop(is_earlier)
   @now = earliest.time
   earliest.event
@@ -48,6 +64,11 @@ fn is_earlier(a: Scheduled, b: Scheduled) -> Bool { (a.time, a.order) < (b.time,
 
 // What a node sends to itself arrives at once.
 pub fn Network.send(edit self, from: Address, take envelope: Envelope) {
+  // The network never changes a message, or makes one up.
+  claim every other: Envelope {
+    not @carries(other) or (old self).carries(other) or identical(other, old envelope)
+  }
+
   if envelope.address() == from { return @schedule(0, :arrival(envelope)) }
 
   @traffic.sent += 1

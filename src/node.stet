@@ -1,11 +1,12 @@
 // One database node. It reacts to a message, a timer or a restart, and knows nothing of the
 // network.
 import ./coordinator { Coordinator }
+import ./custody
 import ./handover
 import ./messages { Message, Outbox }
 import ./owner { Owner, Pace }
-import ./store { Stamp, Store }
-import ./transaction { Values }
+import ./store { Row, Stamp, Store }
+import ./transaction { RowId, Values }
 import ./workload { Workload }
 
 pub type Node { pub readonly coordinator: Coordinator, pub readonly owner: Owner }
@@ -20,8 +21,17 @@ pub spec fn Node.follows(self, earlier: Node) -> Bool {
 
 // Returns the workload's nodes, each with the rows that it starts with.
 pub fn start_all(workload: Workload, pace: Pace) -> List<Node> {
+  claim custody.is_sound(result, workload.placement)
+
   var values = List.filled(workload.capacities.size, Values())
-  for row, node in workload.placement { values[node][row] = workload.values[row] }
+  for row, node in workload.placement {
+    invariant every id: RowId { id >= row or workload.placement[id] < values.size }
+    invariant every at, held in values {
+      every id: RowId { held.has(id) == (id < row and workload.placement[id] == at) }
+    }
+
+    values[node][row] = workload.values[row]
+  }
 
   List.filled_by(values.size, node => Node {
     coordinator: Coordinator(node),

@@ -33,6 +33,7 @@ type Simulation {
   restarts: Int = 0,
 }
   claim every method { @cluster.follows(old @cluster) }
+  claim every sent: Envelope { not @network.carries(sent) or @cluster.can_take(sent) }
 
 // The moves have to be those of an accepted plan, or none.
 pub fn run(workload: Workload, moves: [Move], settings: Settings) -> Run {
@@ -62,6 +63,8 @@ pub fn run(workload: Workload, moves: [Move], settings: Settings) -> Run {
 }
 
 fn Simulation.deliver(edit self, take envelope: Envelope) {
+  proved require @cluster.can_take(envelope)
+
   address = envelope.address()
   if @is_up(address) { @send(address, @cluster.deliver(envelope, @network.now)) }
 }
@@ -80,6 +83,8 @@ fn Simulation.tick_at(edit self, address: Address) {
 }
 
 fn Simulation.send(edit self, from: Address, take out: Outbox) {
+  proved require @cluster.can_take_all(out)
+
   for note in out.notes { @meter.record(note, @network.now) }
   for envelope in take out.envelopes { @network.send(from, envelope) }
 }

@@ -121,6 +121,12 @@ pub proof fn is_never_awaited_again(earlier: Store, later: Store, id: RowId) {
 }
 
 pub fn Store.new(values: Values) -> Store {
+  claim every id: RowId {
+    result.rows.get(id) == values.get(id).map(value => Row { value })
+  }
+
+  claim not result.has_plan
+
   var rows = Map<RowId, Row>()
   for id, value in values { rows[id] = Row { value } }
   Store { rows }
