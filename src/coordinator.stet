@@ -19,6 +19,7 @@ type Running {
   grants: Map<RowId, Grant> = Map(),
   next: Size = 0,  // The position of the first row that isn't locked yet.
 }
+  claim every at, row in @submission.transaction.rows { at >= @next or @grants.has(row) }
 
 pub type Coordinator {
   node: NodeId,
@@ -28,8 +29,25 @@ pub type Coordinator {
   // A decision is final.
   claim every method { @keeps_decisions(old self) }
 
+  claim every id, each in @running {
+    every _, grant in each.grants { grant.transaction == id }
+  }
+
 pub spec fn Coordinator.keeps_decisions(self, earlier: Coordinator) -> Bool {
   every id, decision in earlier.log { @log.get(id) is some(kept) and identical(kept, decision) }
+}
+
+// Each answer to a client, and each value sent to a row, is that of a decision in the log.
+spec fn Coordinator.has_logged(self, out: Outbox) -> Bool {
+  every envelope in out.envelopes {
+    match envelope {
+      :to_driver(:decided(id)) => @log.has(id)
+      :to_node(_, :release(sent)) => @log.get(sent.transaction) is some(decision)
+        and decision.values.get(sent.row) == sent.value
+        and decision.stamp == sent.stamp
+      else => true
+    }
+  }
 }
 
 pub fn Coordinator.new(node: NodeId) -> Coordinator { Coordinator { node } }
@@ -38,6 +56,8 @@ pub fn Coordinator.new(node: NodeId) -> Coordinator { Coordinator { node } }
 pub fn Coordinator.restart(edit self) { @running.clear() }
 
 pub fn Coordinator.submit(edit self, take submission: Submission, edit out: Outbox) {
+  claim if (old out).envelopes.is_empty() { @has_logged(out) }
+
   id = submission.id
   if @log.has(id) { return out.reply(:decided(id)) }
   if @running.has(id) { return }
@@ -49,6 +69,8 @@ pub fn Coordinator.submit(edit self, take submission: Submission, edit out: Outb
 
 // No lock is freed before its transaction is decided, so even a late grant is still true.
 pub fn Coordinator.granted(edit self, grant: Grant, now: Stamp, edit out: Outbox) {
+  claim if (old out).envelopes.is_empty() { @has_logged(out) }
+
   id = grant.transaction
   if @log.get(id) is some(decision) { return decision.release(grant, edit out) }
 
@@ -59,7 +81,19 @@ pub fn Coordinator.granted(edit self, grant: Grant, now: Stamp, edit out: Outbox
   }
 
   decision = running.decide(now)
-  for _, each in running.grants { decision.release(each, edit out) }
+  for _, each in running.grants {
+    invariant if (old out).envelopes.is_empty() {
+      every envelope in out.envelopes {
+        envelope is :to_node(_, :release(sent))
+          and sent.transaction == id
+          and decision.values.get(sent.row) == sent.value
+          and decision.stamp == sent.stamp
+      }
+    }
+
+    decision.release(each, edit out)
+  }
+
   out.reply(:decided(id))
   @log[id] = decision
   _ = @running.swap_remove(id)
@@ -83,15 +117,35 @@ fn Running.request_next_lock(self, coordinator: NodeId, edit out: Outbox) {
   out.send(@submission.route[@next], :lock(@submission.transaction.rows[@next], locker))
 }
 
+// Each grant is for one of the transaction's rows, and has that row's value in this database.
+spec fn Running.has_grants_from(self, database: [Int]) -> Bool {
+  every row, grant in @grants {
+    @submission.transaction.rows.has(row) and database.get(row) == grant.value
+  }
+}
+
 // The clock only makes stamps easy to read. Their order is right whatever it says, because a stamp
 // is above that of each earlier transaction on the same rows.
 fn Running.decide(self, now: Stamp) -> Decision {
+  spec transaction = @submission.transaction
+  proved require every row in transaction.rows { @grants.has(row) }
   claim every _, grant in @grants { result.stamp > grant.stamp }
+  claim every database: List<Int> {
+    if @has_grants_from(database) { result.is_right(transaction, database) }
+  }
 
   var stamp = now, found = Values()
   for row, grant in @grants {
+    invariant every id: RowId {
+      found.get(id) == if _rest.has(id) { none } else { @grants.get(id)?.value }
+    }
+
     stamp = max(stamp, grant.stamp + 1)
     found[row] = grant.value
+  }
+
+  prove every database: List<Int> {
+    if @has_grants_from(database) { is_view(found, transaction.rows, database) }
   }
 
   values = @submission.transaction.run(found) catch abort {

@@ -9,6 +9,7 @@ pub type Address = driver | node(NodeId)
 
 // `route` has the node to ask for each of the transaction's rows.
 pub data Submission { id: TransactionId, transaction: Transaction, route: List<NodeId> }
+  where route.size == transaction.rows.size
 
 // Says that a transaction has a row's lock, and what the row holds.
 pub data Grant { transaction: TransactionId, row: RowId, owner: NodeId, value: Int, stamp: Stamp }
