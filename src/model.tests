@@ -24,6 +24,12 @@ pub fn expect_serial_outcome(workload: Workload, cluster: Cluster, placement: Pl
         == if id == placement[row] { value } else { none }
     }
   }
+
+  // No lock or copy is left behind.
+  for node in cluster.nodes {
+    expect node.owner.store.in_transit.is_empty()
+    expect node.owner.store.rows.all((_, row) => row.holder is none)
+  }
 }
 
 // The samples' values are too small to overflow.

@@ -35,15 +35,18 @@ type Simulation {
   claim every method { @cluster.follows(old @cluster) }
   claim every sent: Envelope { not @network.carries(sent) or @cluster.can_take(sent) }
 
-// The moves have to be those of an accepted plan, or none.
-pub fn run(workload: Workload, moves: [Move], settings: Settings) -> Run {
-  var simulation = Simulation {
+fn Simulation.new(workload: Workload, moves: [Move], settings: Settings) -> Simulation {
+  Simulation {
     cluster: Cluster(workload, moves, settings.clients, settings.pace),
     network: Network(settings.faults, random.stream(settings.seed, 0)),
     crash_rng: random.stream(settings.seed, 1),
     down_until: List.filled(workload.capacities.size, 0),
   }
+}
 
+// The moves have to be those of an accepted plan, or none.
+pub fn run(workload: Workload, moves: [Move], settings: Settings) -> Run {
+  var simulation = Simulation(workload, moves, settings)
   simulation.network.schedule(0, :tick)
   simulation.schedule_crash(settings.restarts)
   while simulation.network.next() is some(event) {

@@ -3,6 +3,7 @@ import ./model
 import ./meter { Arrival }
 import ./planner
 import ./samples
+import ./store { Assignment }
 
 const stormy = Faults { loss: 30, repeats: 30, lag: 30 }
 
@@ -59,4 +60,56 @@ test "a transaction that needs a row pulls it, and waits one round trip" {
   ])
   expect finished.meter.delays == Map.of_pairs([(1, 2)])
   expect finished.cluster.driver.latencies == [2, 4]
+}
+
+// Each of two nodes is running a transaction whose first request for a lock was lost.
+fn two_busy_nodes(sample: Workload, seed: Int) -> Simulation {
+  var simulation = Simulation(sample, [], Settings { seed })
+  submissions = simulation.cluster.tick(:driver, 0)
+  for envelope in submissions.envelopes { _ = simulation.cluster.deliver(envelope, 0) }
+  simulation
+}
+
+const two_local_transactions = """
+  node east 1
+  node west 1
+  row ann east 0
+  row bo west 0
+  txn add ann 1
+  txn add bo 1
+  """
+
+test "a crash takes one node down for 1 to 30 ms, and wipes that node's memory" (seed: u32) {
+  sample = workload.parse(two_local_transactions)
+  var simulation = two_busy_nodes(sample, seed)
+  simulation.crash(limit: 1)
+  expect simulation.is_up(:node(0)) != simulation.is_up(:node(1))
+  for node in 0..2 {
+    asks_again = not simulation.cluster.tick(:node(node), 0).envelopes.is_empty()
+    expect asks_again == simulation.is_up(:node(node))
+  }
+
+  simulation.network.schedule(30, :tick)
+  expect simulation.network.next() is some(:tick)
+  expect simulation.is_up(:node(0)) and simulation.is_up(:node(1))
+}
+
+test "any node can crash" {
+  sample = workload.parse(two_local_transactions)
+  var simulation = two_busy_nodes(sample, seed: 1)
+  for _ in 0..20 { simulation.crash(limit: 20) }
+  expect not simulation.is_up(:node(0)) and not simulation.is_up(:node(1))
+}
+
+test "a node that's down misses its messages and its timer" {
+  sample = workload.parse(two_local_transactions)
+  var simulation = two_busy_nodes(sample, seed: 1)
+  is_down = each(false, true)
+  if is_down { simulation.down_until[0] = 1 }
+
+  simulation.tick_at(:node(0))
+  expect simulation.network.is_idle() == is_down
+
+  simulation.deliver(:to_node(0, :adopt(Assignment {})))
+  expect simulation.cluster.nodes[0].owner.store.has_plan != is_down
 }
