@@ -59,6 +59,7 @@ const pair_history = """
   """
 
 const households: [u8] = embed "../examples/households.txt"
+const readme: [u8] = embed "../README.md"
 
 fn with_tool(scene: fn()) {
   scenarios.run(main, autostart: false, files: [("pair", pair)], scene)
@@ -77,6 +78,15 @@ test "run reports the crossings, the delay and, if asked, the history" with scen
     expect run_command("run pair --clients 1") == CommandResult { stdout: pair_plan + pair_run }
     expect run_command("run pair --clients 1 --history")
       == CommandResult { stdout: pair_plan + pair_run + pair_history }
+  })
+}
+
+test "the README's example prints what the README shows" with scenarios {
+  with_tool(() => {
+    command = "run - --loss 10 --repeats 10 --lag 10 --restarts 3 --seed 2"
+    lines = run_command(command, input: households).stdout.lines()
+    shown = lines.map(line => if line.is_empty() { "\n" } else { "    {line}\n" }).join("")
+    expect readme.contains("The second prints:\n\n{shown}\n- ")
   })
 }
 

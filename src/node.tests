@@ -102,6 +102,13 @@ test "a pull and a row are each sent again until they're answered" {
   expect nodes[east].on_timer().is_empty() and nodes[east].answer(:pull(0)).is_empty()
 }
 
+test "a copy says whether it answers a pull, whichever way the row first left" {
+  var nodes = two_nodes_with_plan()
+  if each(false, true) { _ = nodes[east].on_timer() }
+  expect only_message(nodes[east].answer(:pull(0))) is :ship(pulled) and pulled.cause == :pull
+  expect only_message(nodes[east].on_timer()) is :ship(resent) and resent.cause == :background
+}
+
 test "a locked row moves with its lock, and requests follow it" {
   var nodes = two_nodes_with_plan()
   _ = nodes[east].answer(lock_for(5))
