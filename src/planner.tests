@@ -21,6 +21,11 @@ test "two full nodes trade rows" {
   expect planned("node east 2\nnode west 2\n{pair}\nrow cy east 0\nrow di west 0") == [1, 1, 0, 0]
 }
 
+test "a row goes back if its move gains nothing" {
+  sample = workload.parse("node east 2\nnode west 3\n{pair}\nrow cy east 0")
+  expect refined(sample, UsageGraph.of(sample), start: [1, 1, 1]) == [1, 1, 0]
+}
+
 test "whenever one move would help, there's a plan" (seed: u32) {
   var rng = random.new(seed)
   sample = samples.random_workload(edit rng, nodes: 3, rows: 8, transactions: 6)

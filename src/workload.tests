@@ -43,6 +43,7 @@ test problem_with {
   "row cy north 0"         => "no node named north is declared above"
   "txn read cy"            => "no row named cy is declared above"
   "row c;y east 0"         => "a name can't have a semicolon or a control character"
+  "node n\u{1b}th 1"       => "a name can't have a semicolon or a control character"
   "node north -1"          => "a capacity has to be from 0 to 2^56"
   "txn transfer ann bo -1" => "an amount can't be negative"
   "txn add ann 1.5"        => "1.5 isn't a whole number that fits in 64 bits"
