@@ -80,6 +80,9 @@ pub fn Coordinator.granted(edit self, grant: Grant, now: Stamp, edit out: Outbox
     return running.request_next_lock(@node, edit out)
   }
 
+  // Without this, the loop's proof needs the longer search.
+  prove every _, each in running.grants { each.transaction == id }
+
   decision = running.decide(now)
   for _, each in running.grants {
     invariant if (old out).envelopes.is_empty() {

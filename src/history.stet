@@ -62,8 +62,6 @@ fn records_of(nodes: [Node]) -> List<Record> {
 
   var records = List<Record>()
   for at, node in nodes {
-    invariant are_records_of(records, nodes[..at])
-
     for id, decision in node.coordinator.log {
       invariant every other: TransactionId {
         records.count(record => record.id == other)
@@ -90,8 +88,6 @@ fn rows_of(nodes: [Node]) -> List<FinalRow> {
 
   var rows = List<FinalRow>()
   for at, node in nodes {
-    invariant are_rows_of(rows, nodes[..at])
-
     for id, row in node.owner.store.rows {
       invariant every other: RowId {
         rows.count(each => each.id == other)
@@ -228,11 +224,7 @@ pub proof fn each_is_logged_once(
     id < transaction_count
   claim nodes.count(node => node.coordinator.log.has(id)) == 1
 
-  spec ids = records.map(record => Int(record.id))
-  permutation_count_of(ids, range_list(0, transaction_count), id)
   prove range_list(0, transaction_count).count_of(id) == 1
-  prove ids.count_of(id) == records.count(record => record.id == id)
-  prove records.count(record => record.id == id) == 1
 }
 
 // It also has each row on its own node, with its final value, and on no other node.
@@ -246,9 +238,4 @@ pub proof fn each_row_is_in_place(
   require are_rows_of(rows, nodes), are_final_rows(rows, placement, values), id < values.size
   claim nodes[placement[id]].owner.store.rows.get(id)?.value == values[id]
   claim nodes.count(node => node.owner.store.rows.has(id)) == 1
-
-  prove rows[id].id == id
-
-  count_differs_at(rows, id, row => row.id == id, _ => false)
-  prove rows.count(row => row.id == id) == 1
 }

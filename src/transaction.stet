@@ -127,7 +127,6 @@ pub fn Transaction.run(self, take values: Values) -> Values {
       }
     }
 
-    prove every row: RowId { not step.names(row) or @rows.has(row) }
     prove every database: List<Int> {
       abort = until_abort(@steps[..at + 1], database).abort
       abort is none or until_abort(@steps, database).abort == abort
