@@ -29,6 +29,13 @@ pub type Coordinator {
   // A decision is final.
   claim every method { @keeps_decisions(old self) }
 
+  // Only `decide` makes one.
+  claim every method {
+    every id, decision in @log {
+      (old @log).has(id) or (last Running.decide returned made and identical(made, decision))
+    }
+  }
+
   claim every id, each in @running {
     every _, grant in each.grants { grant.transaction == id }
   }

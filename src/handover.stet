@@ -1,16 +1,35 @@
-// The rules that one node keeps as rows change hands. Only claims use this module.
+// The rules that one node keeps as rows and locks change hands. Only claims use this module.
 import ./messages { Envelope, Message, Outbox }
 import ./owner { Owner }
-import ./store { Store }
-import ./transaction { RowId }
+import ./store { Row, Store }
 
 // How a store may change when its node gets this message, or on a timer if there's none.
 pub spec fn is_step(before: Store, after: Store, message: Message?) -> Bool {
   after.follows(before)
+    and locks_are_respected(before, after, message)
     and rows_leave_intact(before, after)
     and rows_arrive_intact(before, after, message)
     and copies_are_kept(before, after, message)
     and plan_is_given(before, after, message)
+}
+
+// Only a release by the transaction that has a row's lock frees it or writes the row.
+spec fn locks_are_respected(before: Store, after: Store, message: Message?) -> Bool {
+  every id, was in before.rows {
+    if after.rows.get(id) is some(row) {
+      is_released = message is some(:release(sent))
+        and sent.row == id
+        and was.holder?.transaction == sent.transaction
+      is_released or is_kept(was, row)
+    }
+  }
+}
+
+// The row is as it was, except that it may have been locked if it was free.
+spec fn is_kept(was: Row, row: Row) -> Bool {
+  row.value == was.value
+    and row.stamp == was.stamp
+    and (was.holder is none or row.holder == was.holder)
 }
 
 // A row that leaves is kept as a copy, and no copy comes from anywhere else.
@@ -21,14 +40,11 @@ spec fn rows_leave_intact(before: Store, after: Store) -> Bool {
     }
 }
 
-// A row only appears if it was shipped here, and then has the value and the stamp that were sent.
+// A row only appears if it was shipped here, and it comes with its value, stamp and lock.
 spec fn rows_arrive_intact(before: Store, after: Store, message: Message?) -> Bool {
   every id, row in after.rows {
     before.rows.has(id)
-      or (message is some(:ship(sent))
-        and sent.id == id
-        and sent.row.value == row.value
-        and sent.row.stamp == row.stamp)
+      or (message is some(:ship(sent)) and sent.id == id and is_kept(sent.row, row))
   }
 }
 

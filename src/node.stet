@@ -5,7 +5,7 @@ import ./custody
 import ./handover
 import ./messages { Message, Outbox }
 import ./owner { Owner, Pace }
-import ./store { Row, Stamp, Store }
+import ./store { Stamp, Store }
 import ./transaction { RowId, Values }
 import ./workload { Workload }
 
