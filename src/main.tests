@@ -152,6 +152,25 @@ test "another seed gives other faults" with scenarios {
   })
 }
 
+// Both transactions are answered before the first row leaves, at 10 ms. Repeats of their requests
+// come later, while the rows are on their way.
+test "transactions that finish before any row leaves aren't delayed by moving" with scenarios {
+  with_tool(() => {
+    input = """
+      node east 1
+      node west 2
+      row ann west 18
+      row bo west 0
+      row cy east 15
+      txn transfer ann cy 8
+      txn read cy; transfer ann bo 1
+      """
+    output = run_command("run - --repeats 99 --loss 10 --seed 9", input).stdout
+    expect output.contains("moving       5.00 ms     6 ms\n")
+    expect output.contains("Delay caused by moving: none\n")
+  })
+}
+
 test "a node that needs extra room during the moves is reported" with scenarios {
   with_tool(() => {
     expect run_command("run -", input: households).stdout
