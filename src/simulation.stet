@@ -47,15 +47,8 @@ fn Simulation.new(workload: Workload, moves: [Move], settings: Settings) -> Simu
 // The moves have to be those of an accepted plan, or none.
 pub fn run(workload: Workload, moves: [Move], settings: Settings) -> Run {
   var simulation = Simulation(workload, moves, settings)
-  simulation.network.schedule(0, :tick)
-  simulation.schedule_crash(settings.restarts)
-  while simulation.network.next() is some(event) {
-    match take event {
-      :arrival(envelope) => simulation.deliver(envelope)
-      :tick => simulation.tick()
-      :crash => simulation.crash(settings.restarts)
-    }
-  }
+  simulation.start_timers(settings.restarts)
+  while simulation.step(settings.restarts) {}
 
   Run {
     cluster: simulation.cluster,
@@ -63,6 +56,23 @@ pub fn run(workload: Workload, moves: [Move], settings: Settings) -> Run {
     traffic: simulation.network.traffic,
     restarts: simulation.restarts,
   }
+}
+
+fn Simulation.start_timers(edit self, restart_limit: Size) {
+  @network.schedule(0, :tick)
+  @schedule_crash(restart_limit)
+}
+
+// Handles the next event, or returns false if there's none.
+fn Simulation.step(edit self, restart_limit: Size) -> Bool {
+  event = @network.next() else return false
+  match take event {
+    :arrival(envelope) => @deliver(envelope)
+    :tick => @tick()
+    :crash => @crash(restart_limit)
+  }
+
+  true
 }
 
 fn Simulation.deliver(edit self, take envelope: Envelope) {

@@ -4,6 +4,7 @@ import ./meter { Arrival }
 import ./planner
 import ./samples
 import ./store { Assignment }
+import ./workload { Placement }
 
 const stormy = Faults { loss: 30, repeats: 30, lag: 30 }
 
@@ -37,6 +38,42 @@ test "rows that move under running transactions keep a serial outcome" (seed: u3
   finished = run(sample, chosen.moves, Settings { seed, clients: 5, faults, restarts: each(0, 20) })
   model.expect_serial_outcome(sample, finished.cluster, chosen.placement)
   expect finished.meter.arrivals.keys().sorted() == chosen.moves.map(move => move.row)
+}
+
+// The transaction is undecided, and one of its rows has yet to reach the node that the plan gives
+// it.
+fn could_be_delayed(cluster: Cluster, sample: Workload, ending: Placement, id: Size) -> Bool {
+  not cluster.nodes.any(node => node.coordinator.log.has(id))
+    and sample.transactions[id].rows.any(
+      row => not cluster.nodes[ending[row]].owner.store.rows.has(row)
+    )
+}
+
+// The workloads are short, so that rows are still moving when the late messages arrive.
+test "only time in which a transaction lacks a moving row counts as its delay" (seed: u32) {
+  var rng = random.new(seed)
+  count = rng.between(1, 8)
+  sample = samples.random_workload(edit rng, nodes: 3, rows: 8, transactions: count)
+  chosen = planner.make_plan(sample) else return
+  faults = Faults { loss: rng.below(60), repeats: rng.below(100), lag: each(0, 30) }
+  restarts = each(0, 20)
+  var simulation = Simulation(sample, chosen.moves, Settings { seed, clients: 8, faults })
+  var allowed = List.filled(count, 0)
+  simulation.start_timers(restarts)
+  loop {
+    waiting = List.filled_by(
+      count,
+      id => could_be_delayed(simulation.cluster, sample, chosen.placement, id),
+    )
+    since = simulation.network.now
+    if not simulation.step(restarts) { break }
+
+    for id in 0..count {
+      if waiting[id] { allowed[id] += simulation.network.now - since }
+    }
+  }
+
+  for id, delay in simulation.meter.delays { expect 0 <= delay <= allowed[id] }
 }
 
 test "a transaction that needs a row pulls it, and waits one round trip" {
