@@ -31,9 +31,10 @@
 - A message takes 1 ms, and whatever is unanswered is sent again every 10 ms. A node's messages to
   itself take no time and meet no network faults.
 - A transaction's latency runs from its submission to its client's answer.
-- The delay caused by moving counts each wait from the first request that misses the row until the
-  row is installed. Knock-on costs, such as a forwarded request or a longer queue for a lock, show
-  only in the `moving` run's latency.
+- The delay caused by moving counts each wait for the row that a transaction has to lock next. It
+  runs from the first request that misses the row until the row is installed, or the transaction goes
+  on without waiting for that. Knock-on costs, such as a forwarded request or a longer queue for a
+  lock, show only in the `moving` run's latency.
 - A row counts as pulled early if the copy that was installed was the answer to a pull.
 - Restarts come 1 to 60 ms apart from the start of a run, until there have been `--restarts` of them
   or the work is done. Each takes a node down for 1 to 30 ms.

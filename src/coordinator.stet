@@ -70,6 +70,7 @@ pub fn Coordinator.submit(edit self, take submission: Submission, edit out: Outb
   if @running.has(id) { return }
 
   running = Running { submission }
+  running.note_need(edit out)
   running.request_next_lock(@node, edit out)
   @running[id] = running
 }
@@ -83,6 +84,8 @@ pub fn Coordinator.granted(edit self, grant: Grant, now: Stamp, edit out: Outbox
 
   edit running = @running.get(id) else return
   if not running.advance(grant) { return }
+
+  running.note_need(edit out)
   if running.next < running.submission.route.size {
     return running.request_next_lock(@node, edit out)
   }
@@ -120,6 +123,10 @@ fn Running.advance(edit self, grant: Grant) -> Bool {
   waited_at = @next
   while @submission.transaction.rows.get(@next) is some(row) and @grants.has(row) { @next += 1 }
   @next > waited_at
+}
+
+fn Running.note_need(self, edit out: Outbox) {
+  out.note(:needs(@submission.transaction.rows.get(@next), @submission.id))
 }
 
 fn Running.request_next_lock(self, coordinator: NodeId, edit out: Outbox) {

@@ -45,6 +45,7 @@ pub fn Envelope.address(self) -> Address {
 
 // What a node tells the simulation, for its report.
 pub type Note =
+  | needs(row: RowId?, transaction: TransactionId)  // It's the next to lock, or none once all are.
   | missed(row: RowId, transaction: TransactionId)  // The row has left, or has yet to arrive.
   | installed(row: RowId, cause: Cause, node: NodeId, rows_on_disk: Int)
   | ignored_copy  // A row came again after it was installed.
