@@ -20,7 +20,8 @@
 6. Every transaction is decided exactly once, whichever messages are lost and nodes restart.
 
 ## Other rules
-- The planner is a heuristic. "No plan" means that it found none, and not that none exists. It counts
+- The planner is a heuristic. "No plan" means that it found none, and not that none exists. Its effort
+  on each row is limited, so planning again from a plan's placement can gain more. It counts
   transactions that will abort, since they lock their rows too.
 - A workload whose rows don't fit their nodes at the start is refused.
 - A name is one word, with no `#`, `;` or control character. Rows and nodes may share a name.

@@ -7,8 +7,19 @@ import ./transaction { RowId }
 import ./usage { UsageGraph }
 import ./workload { NodeId, Placement, Workload }
 
+// Moving a row or working out its savings visits all its edges, and a popular row has an edge for
+// much of the workload. These limit how often that's done for any one row, so that the search's
+// time grows with the workload and not with its square.
+const max_passes = 30
+const trades_to_try = 16  // In a pass, a row asks to trade only on this many of its best nodes.
+const max_refusals = 16   // A row that has refused this many trades in a pass is asked no more.
+
 // How many rows of a full node are asked to make room for one that wants to come in.
 const partners_to_try = 16
+
+// A row that may be asked to leave its node. `loss` is the fewest crossings that leaving would have
+// added when the pass began.
+type Partner { loss: Int, row: RowId, refusals: Int = 0 }
 
 // Returns none if the search found nothing better than the workload's own placement.
 pub fn make_plan(workload: Workload) -> Plan? {
@@ -25,10 +36,13 @@ pub fn make_plan(workload: Workload) -> Plan? {
   plans.min_by(each => (each.crossings_after, each.moves.size))
 }
 
-// Improves a placement that fits, until a pass over the rows gains nothing.
+// Improves a placement that fits, until a pass over the rows gains nothing or the passes run out.
 fn refined(workload: Workload, graph: UsageGraph, start: Placement) -> Placement {
   var layout = Layout(graph, start, workload.capacities)
-  while improve(edit layout, graph) {}
+  for _ in 0..max_passes {
+    if not improve(edit layout, graph) { break }
+  }
+
   undo_needless_moves(edit layout, graph, workload.placement)
   layout.placement
 }
@@ -39,7 +53,9 @@ fn improve(edit layout: Layout, graph: UsageGraph) -> Bool {
   for row in 0..layout.placement.size {
     savings = layout.savings(graph, row)
     targets = savings.by_node.keys().filter(node => savings.gain(node) > 0)
-    for to in targets.sorted_by(node => -savings.gain(node)) {
+    for rank, to in targets.sorted_by(node => -savings.gain(node)) {
+      if rank >= trades_to_try and layout.room[to] == 0 { continue }
+
       layout.move(graph, row, to)
       if layout.room[to] >= 0
           or make_room(edit layout, graph, edit partners[to], to, savings.home, savings.gain(to)) {
@@ -55,15 +71,16 @@ fn improve(edit layout: Layout, graph: UsageGraph) -> Bool {
 }
 
 // Lists each node's rows, starting with those that have the most to gain by leaving.
-fn partners_by_node(layout: Layout, graph: UsageGraph) -> List<Deque<RowId>> {
-  var ranked = List.filled(layout.room.size, List<(Int, RowId)>())
+fn partners_by_node(layout: Layout, graph: UsageGraph) -> List<Deque<Partner>> {
+  var ranked = List.filled(layout.room.size, List<Partner>())
   for row, home in layout.placement {
     savings = layout.savings(graph, row)
     elsewhere = savings.by_node.filter_map((node, saved) => if node == home { none } else { saved })
-    ranked[home].push(((savings.by_node.get(home) else 0) - (elsewhere.max() else 0), row))
+    loss = (savings.by_node.get(home) else 0) - (elsewhere.max() else 0)
+    ranked[home].push(Partner { loss, row })
   }
 
-  ranked.map(rows => Deque.of(rows.sorted().map(((_, row)) => row)))
+  ranked.map(partners => Deque.of(partners.sorted_by(partner => partner.loss)))
 }
 
 // Completes a trade. A row has just moved from `vacated` to `full`, which gained `budget` crossings
@@ -72,27 +89,31 @@ fn partners_by_node(layout: Layout, graph: UsageGraph) -> List<Deque<RowId>> {
 fn make_room(
   edit layout: Layout,
   graph: UsageGraph,
-  edit partners: Deque<RowId>,
+  edit partners: Deque<Partner>,
   full: NodeId,
   vacated: NodeId,
   budget: Int,
 ) -> Bool {
   for _ in 0..min(partners.size, partners_to_try) {
     partner = partners.pop_front() else panic("the loop is no longer than the queue")
-    if layout.placement[partner] != full { continue }
+    if layout.placement[partner.row] != full or partner.refusals == max_refusals { continue }
+    if partner.loss >= budget {
+      partners.push_back(partner)
+      continue
+    }
 
-    savings = layout.savings(graph, partner)
+    savings = layout.savings(graph, partner.row)
     var to = vacated
     for node, _ in savings.by_node {
       if layout.room[node] > 0 and savings.gain(node) > savings.gain(to) { to = node }
     }
 
     if budget + savings.gain(to) > 0 {
-      layout.move(graph, partner, to)
+      layout.move(graph, partner.row, to)
       return true
     }
 
-    partners.push_back(partner)
+    partners.push_back(Partner { ..partner, refusals: partner.refusals + 1 })
   }
 
   false
