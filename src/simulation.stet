@@ -1,6 +1,7 @@
 // Runs a cluster on the simulated network until all its work is done. A seed repeats a run exactly.
 import random
 import ./cluster { Cluster }
+import ./custody
 import ./driver { ClientCount }
 import ./messages { Address, Envelope, Outbox }
 import ./meter { Meter }
@@ -33,6 +34,9 @@ type Simulation {
   restarts: Int = 0,
 }
   claim every method { @cluster.follows(old @cluster) }
+  claim every method {
+    custody.keeps_writes(old @cluster.nodes, @cluster.nodes, @cluster.driver.homes())
+  }
   claim every sent: Envelope { not @network.carries(sent) or @cluster.can_take(sent) }
 
 fn Simulation.new(workload: Workload, moves: [Move], settings: Settings) -> Simulation {
