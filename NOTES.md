@@ -37,6 +37,8 @@
   on without waiting for that. Knock-on costs, such as a forwarded request or a longer queue for a
   lock, show only in the `moving` run's latency.
 - A row counts as pulled early if the copy that was installed was the answer to a pull.
+- `--pace` is a ceiling. Rows that have left a node and aren't acknowledged yet count against it,
+  even if they were pulled, so the background move slows down while there are pulls or losses.
 - Restarts come 1 to 60 ms apart from the start of a run, until there have been `--restarts` of them
   or the work is done. Each takes a node down for 1 to 30 ms.
 - A restart keeps a node's rows, locks, decisions and plan, and loses its queues and undecided

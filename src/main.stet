@@ -19,7 +19,7 @@ type Command =
 
 data Options {
   clients: ClientCount = 4,  // how many transactions run at once
-  pace: Pace = 1,            // how many rows each node sends in the background every 10 ms
+  pace: Pace = 1,            // the most rows each node starts moving in the background every 10 ms
   loss: Percent = 0,         // percent of messages that are lost
   repeats: Percent = 0,      // percent of messages that arrive a second time, late
   lag: Percent = 0,          // percent of messages that take up to 50 ms longer
