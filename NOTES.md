@@ -6,7 +6,15 @@
   round trip. Counting split pairs of rows would let one wide transaction outweigh all the others.
 - **Does a plan have to fit while rows are moving?** Here it has to fit once they have moved. Two
   full nodes can't trade rows without one of them holding an extra row for a while, and a pull can
-  bring a row in before another has left. The report names each node that needed extra room.
+  bring a row in before another has left. The report names each node that needed extra room. Nothing
+  limits it: a node with room for 101 rows can hold 192 for a while. A limit would make pulls wait.
+- **Does a move have to pay for itself?** Here only crossings count, and the number of moves just
+  breaks ties. So a plan can move 10,000 rows to save 8 crossings, and a few of its moves can be
+  needless. The alternative is to give each move a price in crossings.
+- **Should nodes back off?** Here every held lock and waiting request is sent again every 10 ms. So
+  the messages grow with the square of a transaction's rows, or of the clients that queue for a row.
+  One transaction on 16,000 rows sends 22 million, and `run` takes 30 seconds. Backing off would save
+  most of them, but slow the recovery from a lost message, and so change the reported latencies.
 - **What do the nodes observe?** The whole supplied workload stands for it. One plan is made from it,
   and handed to the nodes as the same workload starts to run.
 
