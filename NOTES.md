@@ -1,26 +1,11 @@
 # Notes
 
 ## Open questions about the spec
-- **What is one crossing?** The spec doesn't say. Here a transaction runs on the node that has the
-  most of its rows, and each of its rows that lives elsewhere is one crossing, since it costs one
-  round trip. Counting split pairs of rows would let one wide transaction outweigh all the others.
-- **Does a plan have to fit while rows are moving?** Here it has to fit once they have moved. Two
-  full nodes can't trade rows without one of them holding an extra row for a while, and a pull can
-  bring a row in before another has left. The report names each node that needed extra room. Nothing
-  limits it: a node with room for 101 rows can hold 192 for a while. A limit would make pulls wait.
-- **Does a move have to pay for itself?** Here only crossings count, and the number of moves just
-  breaks ties. So a plan can move 10,000 rows to save 8 crossings, and a few of its moves can be
-  needless. The alternative is to give each move a price in crossings.
-- **Should nodes back off?** Here every held lock and waiting request is sent again every 10 ms. So
-  the messages grow with the square of a transaction's rows, or of the clients that queue for a row.
-  One transaction on 16,000 rows sends 22 million, and `run` takes 30 seconds. Backing off would save
-  most of them, but slow the recovery from a lost message, and so change the reported latencies.
-- **What do the nodes observe?** The whole supplied workload stands for it. One plan is made from it,
-  and handed to the nodes as the same workload starts to run.
+None.
 
 ## Rules that must always hold
 1. A plan that's accepted leaves my workload with strictly fewer crossings.
-2. A plan that's accepted leaves no node with more rows than its capacity.
+2. A plan that's accepted leaves no node with more rows than its capacity, once its moves are done.
 3. A row that was pulled early is never installed again by the background move.
 4. The final values are those of running the committed transactions one at a time, in their
    recorded order.
@@ -28,6 +13,13 @@
 6. Every transaction is decided exactly once, whichever messages are lost and nodes restart.
 
 ## Other rules
+- A transaction runs on the node that has the most of its rows, and each of its rows that lives
+  elsewhere is one crossing.
+- One plan is made from the whole workload, and handed to the nodes as that workload starts to run.
+- Nothing limits the rows that a node holds while the moves are under way. The report names each node
+  that used extra room.
+- A move has no price. Fewer crossings win, however many moves they take, and the number of moves
+  only breaks ties.
 - The planner is a heuristic. "No plan" means that it found none, and not that none exists. Its effort
   on each row is limited, so planning again from a plan's placement can gain more. It counts
   transactions that will abort, since they lock their rows too.
@@ -39,6 +31,8 @@
 - An aborted transaction isn't tried again. `--history` numbers transactions from 1.
 - A message takes 1 ms, and whatever is unanswered is sent again every 10 ms. A node's messages to
   itself take no time and meet no network faults.
+- Nodes don't back off. So the messages grow with the square of a transaction's rows, or of the
+  clients that queue for one row.
 - A transaction's latency runs from its submission to its client's answer.
 - The delay caused by moving counts each wait for the row that a transaction has to lock next. It
   runs from the first request that misses the row until the row is installed, or the transaction goes
