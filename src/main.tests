@@ -73,6 +73,46 @@ test "plan prints the moves, or says that there are none" with scenarios {
   })
 }
 
+test "fewer crossings win, however many moves they take" with scenarios {
+  with_tool(() => {
+    input = """
+      node east 3
+      node west 3
+      node spare 6
+      row ann east 0
+      row bo east 0
+      row cy east 0
+      row di west 0
+      row ed west 0
+      row flo west 0
+      txn read ann; read bo; read cy
+      txn read ann; read bo; read cy
+      txn read ann; read bo; read cy
+      txn read di; read ed; read flo
+      txn read di; read ed; read flo
+      txn read di; read ed; read flo
+      txn read cy; read di
+      """
+    stdout = """
+      Crossings: 1 before, 0 after
+      Plan: 6 moves
+        ann: east -> spare
+        bo: east -> spare
+        cy: east -> spare
+        di: west -> spare
+        ed: west -> spare
+        flo: west -> spare
+
+      Node   Capacity  Rows before  Rows after
+      east          3            3           0
+      west          3            3           0
+      spare         6            0           6
+
+      """
+    expect run_command("plan -", input) == CommandResult { stdout }
+  })
+}
+
 test "run reports the crossings, the delay and, if asked, the history" with scenarios {
   with_tool(() => {
     expect run_command("run pair --clients 1") == CommandResult { stdout: pair_plan + pair_run }
