@@ -113,6 +113,69 @@ test "fewer crossings win, however many moves they take" with scenarios {
   })
 }
 
+test "a row stays where it is if moving another is enough" with scenarios {
+  with_tool(() => {
+    input = """
+      node east 2
+      node west 5
+      row ann west 0
+      row bo west 0
+      row cy west 0
+      row di west 0
+      row ed east 0
+      row flo east 0
+      txn read ann; read bo; read ed
+      txn read bo; read cy
+      txn read bo; read cy; read flo
+      txn read bo; read di; read flo
+      txn read di; read flo
+      """
+    stdout = """
+      Crossings: 4 before, 1 after
+      Plan: 1 move
+        flo: east -> west
+
+      Node  Capacity  Rows before  Rows after
+      east         2            2           1
+      west         5            4           5
+
+      """
+    expect run_command("plan -", input) == CommandResult { stdout }
+  })
+}
+
+test "a plan has just the two moves that it needs" with scenarios {
+  with_tool(() => {
+    input = """
+      node east 3
+      node west 5
+      row ann west 0
+      row bo west 0
+      row cy east 0
+      row di west 0
+      row ed east 0
+      row flo east 0
+      txn read di; read ed; read flo
+      txn read bo; read cy; read ed
+      txn read ann; read flo
+      txn read di; read ed; read flo
+      txn read ann; read di; read ed
+      """
+    stdout = """
+      Crossings: 5 before, 1 after
+      Plan: 2 moves
+        ed: east -> west
+        flo: east -> west
+
+      Node  Capacity  Rows before  Rows after
+      east         3            3           1
+      west         5            3           5
+
+      """
+    expect run_command("plan -", input) == CommandResult { stdout }
+  })
+}
+
 test "run reports the crossings, the delay and, if asked, the history" with scenarios {
   with_tool(() => {
     expect run_command("run pair --clients 1") == CommandResult { stdout: pair_plan + pair_run }
