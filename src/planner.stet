@@ -5,6 +5,7 @@ import ./layout { Layout }
 import ./plan { Plan }
 import ./transaction { RowId }
 import ./usage { UsageGraph }
+import ./waste
 import ./workload { NodeId, Placement, Workload }
 
 // Moving a row or working out its savings visits all its edges, and a popular row has an edge for
@@ -29,6 +30,8 @@ pub fn make_plan(workload: Workload) -> Plan? {
       and plan.is_within_capacity(chosen.placement, workload.capacities)
       and plan.are_moves_between(chosen.moves, workload.placement, chosen.placement)
   }
+
+  claim if result is some(chosen) { waste.has_no_needless_move(workload, chosen.placement) }
 
   graph = UsageGraph.of(workload)
   starts = [workload.placement, clusters.packed(workload, graph)]

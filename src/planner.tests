@@ -1,5 +1,6 @@
 import random
 import ./crossings
+import ./plain_waste
 import ./samples
 
 fn planned(text: Str) -> Placement? { make_plan(workload.parse(text))?.placement }
@@ -58,4 +59,13 @@ test "two tight pairs move to an empty node, though no single move or trade help
     txn read bo; read cy
     """
   expect planned(text) == [2, 2, 2, 2]
+}
+
+test "no plan has a needless move" (seed: u32) {
+  var rng = random.new(seed)
+  for _ in 0..20 {
+    sample = samples.small_workload(edit rng)
+    chosen = make_plan(sample) else continue
+    expect plain_waste.needless_moves(sample, chosen.placement) == []
+  }
 }

@@ -23,6 +23,12 @@ pub fn random_workload(edit rng: random.Rng, nodes: Int, rows: Int, transactions
   }
 }
 
+// Makes a small workload of any shape, from one with mostly lone rows to one with none.
+pub fn small_workload(edit rng: random.Rng) -> Workload {
+  (nodes, rows, transactions) = (rng.between(2, 5), rng.between(4, 16), rng.between(1, 16))
+  random_workload(edit rng, nodes, rows, transactions)
+}
+
 fn random_step(edit rng: random.Rng, rows: Int) -> Step {
   row = rng.below(rows)
   match rng.below(6) {

@@ -1,0 +1,20 @@
+// A slow, plain model of which moves are wasted.
+import ./crossings
+import ./transaction { RowId }
+import ./workload { Placement, Workload }
+
+// Leaves out each move in turn, and lists the rows for which that fits and adds no crossing.
+pub fn needless_moves(workload: Workload, placement: Placement) -> List<RowId> {
+  planned = crossings.total(workload.transactions, placement)
+  var needless = List<RowId>()
+  for row, home in workload.placement {
+    if placement[row] == home { continue }
+
+    var without = copy placement
+    without[row] = home
+    fits = without.count(node => node == home) <= workload.capacities[home]
+    if fits and crossings.total(workload.transactions, without) <= planned { needless.push(row) }
+  }
+
+  needless
+}
