@@ -3,6 +3,7 @@ import ./clusters
 import ./crossings { exact_crossings }
 import ./layout { Layout }
 import ./plan { Plan }
+import ./tidy
 import ./transaction { RowId }
 import ./usage { UsageGraph }
 import ./waste
@@ -46,7 +47,7 @@ fn refined(workload: Workload, graph: UsageGraph, start: Placement) -> Placement
     if not improve(edit layout, graph) { break }
   }
 
-  undo_needless_moves(edit layout, graph, workload.placement)
+  tidy.undo_needless_moves(edit layout, graph, workload.placement)
   layout.placement
 }
 
@@ -120,14 +121,4 @@ fn make_room(
   }
 
   false
-}
-
-// A later move can make an earlier one pointless, and every move delays transactions.
-fn undo_needless_moves(edit layout: Layout, graph: UsageGraph, original: Placement) {
-  for row, node in original {
-    is_free_to_return = layout.placement[row] != node and layout.room[node] > 0
-    if is_free_to_return and layout.savings(graph, row).gain(node) >= 0 {
-      layout.move(graph, row, node)
-    }
-  }
 }

@@ -1,7 +1,7 @@
 // Random workloads for the other modules' tests.
 import random
 import ./transaction { Step, Transaction }
-import ./workload { Workload }
+import ./workload { NodeId, Placement, Workload }
 
 // Makes a workload whose nodes have from zero to two free places each. Its values are small, so
 // that some transfers abort, and the order of transactions matters.
@@ -27,6 +27,13 @@ pub fn random_workload(edit rng: random.Rng, nodes: Int, rows: Int, transactions
 pub fn small_workload(edit rng: random.Rng) -> Workload {
   (nodes, rows, transactions) = (rng.between(2, 5), rng.between(4, 16), rng.between(1, 16))
   random_workload(edit rng, nodes, rows, transactions)
+}
+
+// Deals the workload's rows out at random, within its capacities.
+pub fn random_placement(edit rng: random.Rng, workload: Workload) -> Placement {
+  var places = List<NodeId>()
+  for node, capacity in workload.capacities { places.grow_by(capacity, node) }
+  rng.sample(places, workload.placement.size)
 }
 
 fn random_step(edit rng: random.Rng, rows: Int) -> Step {
