@@ -10,6 +10,7 @@ pub spec fn rows_away(rows: [RowId], placement: [NodeId], node: NodeId) -> Int {
 
 // The fewest rows that are away from any of the nodes that hold one of `candidates`.
 pub spec fn fewest_away(rows: [RowId], placement: [NodeId], candidates: [RowId]) -> Int {
+  claim result <= rows.size
   claim every row in candidates {
     if placement.get(row) is some(node) { result <= rows_away(rows, placement, node) }
   }
@@ -24,14 +25,11 @@ pub spec fn exact_crossings(transactions: [Transaction], placement: [NodeId]) ->
   transactions.sum(transaction => fewest_away(transaction.rows, placement, transaction.rows))
 }
 
-// Where a transaction runs, and how many of its rows live elsewhere.
-pub data Site { node: NodeId, crossings: Int }
-
-// Between nodes that have equally many of the rows, this picks the one with the earliest row.
-pub fn best_site(rows: [RowId], placement: [NodeId]) -> Site {
-  require not rows.is_empty()
-  claim result.crossings == fewest_away(rows, placement, rows)
-  claim result.crossings == rows_away(rows, placement, result.node)
+// How many of these rows each node has. A node that has none isn't listed.
+pub fn rows_by_node(rows: [RowId], placement: [NodeId]) -> Map<NodeId, Int> {
+  claim every node: NodeId {
+    (result.get(node) else 0) == rows.size - rows_away(rows, placement, node)
+  }
 
   var tally = Map<NodeId, Int>()
   for at, row in rows {
@@ -42,6 +40,19 @@ pub fn best_site(rows: [RowId], placement: [NodeId]) -> Site {
     tally.increment(placement[row])
   }
 
+  tally
+}
+
+// Where a transaction runs, and how many of its rows live elsewhere.
+pub data Site { node: NodeId, crossings: Int }
+
+// Between nodes that have equally many of the rows, this picks the one with the earliest row.
+pub fn best_site(rows: [RowId], placement: [NodeId]) -> Site {
+  require not rows.is_empty()
+  claim result.crossings == fewest_away(rows, placement, rows)
+  claim result.crossings == rows_away(rows, placement, result.node)
+
+  tally = rows_by_node(rows, placement)
   var best = Site { node: placement[rows[0]], crossings: rows.size }
   for at, row in rows {
     invariant best.crossings == fewest_away(rows, placement, rows[..at])

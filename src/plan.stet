@@ -2,6 +2,7 @@
 // planner's search doesn't have to be trusted.
 import ./crossings { exact_crossings }
 import ./transaction { RowId }
+import ./waste
 import ./workload { NodeId, Placement, Workload }
 
 pub data Move { row: RowId, from: NodeId, to: NodeId }
@@ -26,7 +27,8 @@ pub fn accept(workload: Workload, proposed: Placement) -> Plan? {
   claim (result is not none)
     == (proposed.size == workload.placement.size
       and is_within_capacity(proposed, workload.capacities)
-      and after < before)
+      and after < before
+      and waste.has_no_needless_move(workload, proposed))
   claim if result is some(plan) {
     plan.placement == proposed
       and plan.crossings_before == before
@@ -41,6 +43,7 @@ pub fn accept(workload: Workload, proposed: Placement) -> Plan? {
   crossings_before = crossings.total(workload.transactions, workload.placement)
   crossings_after = crossings.total(workload.transactions, proposed)
   if crossings_after >= crossings_before { return none }
+  if waste.has_needless_move(workload, proposed) { return none }
 
   Plan {
     placement: proposed,

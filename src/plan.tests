@@ -27,3 +27,9 @@ test is_accepted {
   [0, 0]       => false  // A row is left out.
   [0, 0, 1, 1] => false  // A row is made up.
 }
+
+test "a needless move is refused, but a move that makes room isn't" {
+  rows = "row ann east 0\nrow bo west 0\nrow cy west 0\ntxn read ann; read bo"
+  expect accept(workload.parse("node east 1\nnode west 3\n{rows}"), [1, 1, 0]) is none
+  expect accept(workload.parse("node east 1\nnode west 2\n{rows}"), [1, 1, 0]) is not none
+}

@@ -1,5 +1,7 @@
 // Says which moves are wasted. Every move delays transactions, so a plan may have none of these.
 import ./crossings { exact_crossings }
+import ./plan
+import ./returns
 import ./transaction { RowId }
 import ./workload { NodeId, Workload }
 
@@ -15,4 +17,22 @@ pub spec fn is_needless_move(workload: Workload, placement: [NodeId], row: RowId
 
 pub spec fn has_no_needless_move(workload: Workload, placement: [NodeId]) -> Bool {
   every row in 0..placement.size { not is_needless_move(workload, placement, row) }
+}
+
+pub fn has_needless_move(workload: Workload, placement: [NodeId]) -> Bool {
+  require placement.size == workload.placement.size
+  claim result == not has_no_needless_move(workload, placement)
+
+  loads = plan.rows_per_node(placement, workload.capacities.size)
+  added = returns.added_crossings(workload.transactions, placement, workload.placement)
+  for row, home in workload.placement {
+    invariant every earlier in 0..row { not is_needless_move(workload, placement, earlier) }
+
+    if placement[row] != home and loads[home] < workload.capacities[home] and added[row] <= 0 {
+      prove is_needless_move(workload, placement, row)
+      return true
+    }
+  }
+
+  false
 }
