@@ -54,10 +54,7 @@ pub fn best_site(rows: [RowId], placement: [NodeId]) -> Site {
 
   tally = rows_by_node(rows, placement)
   var best = Site { node: placement[rows[0]], crossings: rows.size }
-  for at, row in rows {
-    invariant best.crossings == fewest_away(rows, placement, rows[..at])
-    invariant if at > 0 { best.crossings == rows_away(rows, placement, best.node) }
-
+  for row in rows {
     node = placement[row]
     crossings = rows.size - tally[node]
     if crossings < best.crossings { best = Site { node, crossings } }

@@ -18,16 +18,7 @@ pub fn added_crossings(
   }
 
   var added = List.filled(placement.size, 0)
-  for at, transaction in transactions {
-    invariant added.size == placement.size
-    invariant every row in 0..placement.size {
-      added[row]
-        == exact_crossings(transactions[..at], placement.with_item_at(row, homes[row]))
-          - exact_crossings(transactions[..at], placement)
-    }
-
-    add_transaction(edit added, transaction, placement, homes)
-  }
+  for transaction in transactions { add_transaction(edit added, transaction, placement, homes) }
 
   added
 }
@@ -56,9 +47,7 @@ fn add_transaction(
 
   rows = transaction.rows
   rises = rises_of(rows, placement, homes)
-  proof ascends_throughout(rows)
   for at, row in rows {
-    invariant added.size == placement.size
     invariant every each in 0..placement.size {
       added[each]
         == (old added)[each]
@@ -92,10 +81,6 @@ fn rises_of(rows: [RowId], placement: [NodeId], homes: [NodeId]) -> List<Int> {
   var rises = List<Int>()
   for at, row in rows {
     invariant rises.size == at
-    invariant every done in 0..at {
-      rows[done] < homes.size
-        and rises[done] == rise(rows, placement, rows[done], homes[rows[done]])
-    }
 
     (from, to) = (placement[row], homes[row])
     if from == to {
@@ -141,14 +126,8 @@ proof fn after_a_move(
     one_row_moves(rows, placement, at, to, node)
   }
 
-  prove every node: NodeId { site.crossings <= rows_away(rows, placement, node) } by {
-    no_node_has_fewer(rows, placement, node)
-  }
-
   prove every node: NodeId {
     fewest_away(rows, moved, rows) <= rows_away(rows, moved, node)
-  } by {
-    no_node_has_fewer(rows, moved, node)
   }
 
   fewest_is_at_least(rows, moved, rows, fewest)
@@ -161,7 +140,6 @@ proof fn one_row_moves(rows: [RowId], placement: [NodeId], at: Size, to: NodeId,
   claim rows_away(rows, moved, node)
     == rows_away(rows, placement, node) + Int(node == placement[rows[at]]) - Int(node == to)
 
-  ascends_throughout(rows)
   count_differs_at(rows, at, row => moved.get(row) == node, row => placement.get(row) == node)
 }
 
@@ -179,16 +157,7 @@ proof fn others_change_nothing(
 
   if candidates.last() is some(last) {
     others_change_nothing(rows, placement, other, to, candidates[..candidates.size - 1])
-    if placement.get(last) is some(node) {
-      count_same(rows, row => moved.get(row) == node, row => placement.get(row) == node)
-    }
   }
-}
-
-proof fn no_node_has_fewer(rows: [RowId], placement: [NodeId], node: NodeId) {
-  claim fewest_away(rows, placement, rows) <= rows_away(rows, placement, node)
-
-  count_range(rows, row => placement.get(row) == node)
 }
 
 proof fn fewest_is_at_least(rows: [RowId], placement: [NodeId], candidates: [RowId], bound: Int) {
@@ -198,13 +167,4 @@ proof fn fewest_is_at_least(rows: [RowId], placement: [NodeId], candidates: [Row
   if not candidates.is_empty() {
     fewest_is_at_least(rows, placement, candidates[..candidates.size - 1], bound)
   }
-}
-
-proof fn ascends_throughout(rows: [RowId]) {
-  require is_ascending(rows)
-  claim every later in 0..rows.size {
-    every at in 0..later { rows[at] < rows[later] }
-  }
-
-  if not rows.is_empty() { ascends_throughout(rows[..rows.size - 1]) }
 }

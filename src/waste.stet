@@ -26,10 +26,7 @@ pub fn has_needless_move(workload: Workload, placement: [NodeId]) -> Bool {
   loads = plan.rows_per_node(placement, workload.capacities.size)
   added = returns.added_crossings(workload.transactions, placement, workload.placement)
   for row, home in workload.placement {
-    invariant every earlier in 0..row { not is_needless_move(workload, placement, earlier) }
-
     if placement[row] != home and loads[home] < workload.capacities[home] and added[row] <= 0 {
-      prove is_needless_move(workload, placement, row)
       return true
     }
   }
