@@ -176,6 +176,100 @@ test "a plan has just the two moves that it needs" with scenarios {
   })
 }
 
+test "a lone row moves to make room" with scenarios {
+  with_tool(() => {
+    input = """
+      node east 2
+      node west 1
+      row ann east 10
+      row cy east 10
+      row bo west 10
+      txn transfer ann bo 4
+      """
+    stdout = """
+      Crossings: 1 before, 0 after
+      Plan: 2 moves
+        cy: east -> west
+        bo: west -> east
+
+      Node  Capacity  Rows before  Rows after
+      east         2            2           2
+      west         1            1           1
+
+      """
+    expect run_command("plan -", input) == CommandResult { stdout }
+  })
+}
+
+test "a lone row goes straight to the node that has room" with scenarios {
+  with_tool(() => {
+    input = """
+      node east 2
+      node west 3
+      node north 2
+      row ann west 0
+      row bo east 0
+      row cy north 0
+      row di west 0
+      row ed north 0
+      row flo east 0
+      txn read cy; read ed
+      txn read di; read ed
+      """
+    stdout = """
+      Crossings: 1 before, 0 after
+      Plan: 3 moves
+        ann: west -> north
+        cy: north -> west
+        ed: north -> west
+
+      Node   Capacity  Rows before  Rows after
+      east          2            2           2
+      west          3            2           3
+      north         2            2           1
+
+      """
+    expect run_command("plan -", input) == CommandResult { stdout }
+  })
+}
+
+test "a row that only transactions of its own use is a lone row too" with scenarios {
+  with_tool(() => {
+    input = """
+      node east 1
+      node west 3
+      node north 2
+      row ann west 0
+      row bo west 0
+      row cy west 0
+      row di north 0
+      row ed east 0
+      row flo north 0
+      txn read cy; read di
+      txn read di; read flo
+      txn read cy; read flo
+      txn read cy; read di
+      txn add ed 5
+      txn transfer ed ed 0
+      """
+    stdout = """
+      Crossings: 3 before, 0 after
+      Plan: 4 moves
+        ann: west -> north
+        bo: west -> north
+        di: north -> west
+        flo: north -> west
+
+      Node   Capacity  Rows before  Rows after
+      east          1            1           1
+      west          3            3           3
+      north         2            2           2
+
+      """
+    expect run_command("plan -", input) == CommandResult { stdout }
+  })
+}
+
 test "run reports the crossings, the delay and, if asked, the history" with scenarios {
   with_tool(() => {
     expect run_command("run pair --clients 1") == CommandResult { stdout: pair_plan + pair_run }
