@@ -1,7 +1,7 @@
 // A slow, plain model of which moves are wasted.
 import ./crossings
 import ./transaction { RowId }
-import ./workload { Placement, Workload }
+import ./workload { NodeId, Placement, Workload }
 
 // Leaves out each move in turn, and lists the rows for which that fits and adds no crossing.
 pub fn needless_moves(workload: Workload, placement: Placement) -> List<RowId> {
@@ -17,4 +17,18 @@ pub fn needless_moves(workload: Workload, placement: Placement) -> List<RowId> {
   }
 
   needless
+}
+
+// Lists the nodes that both send and receive lone rows.
+pub fn relays(workload: Workload, placement: Placement) -> List<NodeId> {
+  var senders = Set<NodeId>(), receivers = Set<NodeId>()
+  for row, home in workload.placement {
+    is_lone = workload.transactions.all(each => each.rows == [row] or not each.rows.has(row))
+    if is_lone and placement[row] != home {
+      senders.add(home)
+      receivers.add(placement[row])
+    }
+  }
+
+  senders.intersection(receivers).keys()
 }

@@ -33,6 +33,7 @@ pub fn make_plan(workload: Workload) -> Plan? {
   }
 
   claim if result is some(chosen) { waste.has_no_needless_move(workload, chosen.placement) }
+  claim if result is some(chosen) { waste.relays_no_lone_row(workload, chosen.placement) }
 
   graph = UsageGraph.of(workload)
   starts = [workload.placement, clusters.packed(workload, graph)]

@@ -62,14 +62,16 @@ test "two tight pairs move to an empty node, though no single move or trade help
 }
 
 // A placement that's refused would only show as a worse plan, or as none.
-test "no plan has a needless move, and nor has any placement that's proposed" (seed: u32) {
+test "no plan has a wasted move, and nor has any placement that's proposed" (seed: u32) {
   var rng = random.new(seed)
   for _ in 0..20 {
     sample = samples.small_workload(edit rng)
     proposed = refined(sample, UsageGraph.of(sample), samples.random_placement(edit rng, sample))
     expect plain_waste.needless_moves(sample, proposed) == []
+    expect plain_waste.relays(sample, proposed) == []
 
     chosen = make_plan(sample) else continue
     expect plain_waste.needless_moves(sample, chosen.placement) == []
+    expect plain_waste.relays(sample, chosen.placement) == []
   }
 }

@@ -2,7 +2,7 @@
 import ./crossings { exact_crossings }
 import ./plan
 import ./returns
-import ./transaction { RowId }
+import ./transaction { RowId, Transaction }
 import ./workload { NodeId, Workload }
 
 // The row moves, its old node ends with room, and leaving out just that move adds no crossing.
@@ -32,4 +32,26 @@ pub fn has_needless_move(workload: Workload, placement: [NodeId]) -> Bool {
   }
 
   false
+}
+
+// The row shares no transaction with another row.
+pub spec fn is_lone(transactions: [Transaction], row: RowId) -> Bool {
+  every transaction in transactions {
+    if transaction.rows.has(row) { every other in transaction.rows { other == row } }
+  }
+}
+
+pub spec fn is_lone_move(workload: Workload, placement: [NodeId], row: RowId) -> Bool {
+  is_lone(workload.transactions, row) and placement.get(row) != workload.placement.get(row)
+}
+
+// No node both sends and receives lone rows.
+pub spec fn relays_no_lone_row(workload: Workload, placement: [NodeId]) -> Bool {
+  every sent, from in workload.placement {
+    every received, to in placement {
+      if is_lone_move(workload, placement, sent) and is_lone_move(workload, placement, received) {
+        from != to
+      }
+    }
+  }
 }
