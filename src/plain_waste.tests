@@ -19,12 +19,15 @@ pub fn needless_moves(workload: Workload, placement: Placement) -> List<RowId> {
   needless
 }
 
+pub fn is_lone(workload: Workload, row: RowId) -> Bool {
+  workload.transactions.all(each => each.rows == [row] or not each.rows.has(row))
+}
+
 // Lists the nodes that both send and receive lone rows.
 pub fn relays(workload: Workload, placement: Placement) -> List<NodeId> {
   var senders = Set<NodeId>(), receivers = Set<NodeId>()
   for row, home in workload.placement {
-    is_lone = workload.transactions.all(each => each.rows == [row] or not each.rows.has(row))
-    if is_lone and placement[row] != home {
+    if is_lone(workload, row) and placement[row] != home {
       senders.add(home)
       receivers.add(placement[row])
     }

@@ -28,7 +28,8 @@ pub fn accept(workload: Workload, proposed: Placement) -> Plan? {
     == (proposed.size == workload.placement.size
       and is_within_capacity(proposed, workload.capacities)
       and after < before
-      and waste.has_no_needless_move(workload, proposed))
+      and waste.has_no_needless_move(workload, proposed)
+      and waste.relays_no_lone_row(workload, proposed))
   claim if result is some(plan) {
     plan.placement == proposed
       and plan.crossings_before == before
@@ -44,6 +45,7 @@ pub fn accept(workload: Workload, proposed: Placement) -> Plan? {
   crossings_after = crossings.total(workload.transactions, proposed)
   if crossings_after >= crossings_before { return none }
   if waste.has_needless_move(workload, proposed) { return none }
+  if waste.relays_a_lone_row(workload, proposed) { return none }
 
   Plan {
     placement: proposed,

@@ -33,3 +33,18 @@ test "a needless move is refused, but a move that makes room isn't" {
   expect accept(workload.parse("node east 1\nnode west 3\n{rows}"), [1, 1, 0]) is none
   expect accept(workload.parse("node east 1\nnode west 2\n{rows}"), [1, 1, 0]) is not none
 }
+
+test "a lone row may make room, but not by taking the place of another that has to move on" {
+  crowded = workload.parse("""
+    node east 2
+    node west 1
+    node north 1
+    row ann east 0
+    row bo west 0
+    row cy east 0
+    row di north 0
+    txn read ann; read bo
+    """)
+  expect accept(crowded, [0, 0, 1, 2]) is not none
+  expect accept(crowded, [0, 0, 2, 1]) is none
+}

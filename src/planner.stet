@@ -48,7 +48,7 @@ fn refined(workload: Workload, graph: UsageGraph, start: Placement) -> Placement
     if not improve(edit layout, graph) { break }
   }
 
-  tidy.undo_needless_moves(edit layout, graph, workload.placement)
+  tidy.remove_waste(edit layout, graph, workload.placement)
   layout.placement
 }
 

@@ -4,6 +4,42 @@ import ./transaction { RowId }
 import ./usage { UsageGraph }
 import ./workload { NodeId, Placement }
 
+pub fn remove_waste(edit layout: Layout, graph: UsageGraph, original: Placement) {
+  undo_needless_moves(edit layout, graph, original)
+
+  // This changes no node's load and starts no move, so it makes no move needless.
+  send_lone_rows_directly(edit layout, graph, original)
+}
+
+// Any lone row can take another's place. So each node fills the places that lone rows moved into
+// with its own first, and the rest share out what's left. No node then both sends and receives one.
+fn send_lone_rows_directly(edit layout: Layout, graph: UsageGraph, original: Placement) {
+  var moved = List<RowId>(), places = List.filled(layout.room.size, 0)
+  for row, node in layout.placement {
+    if node != original[row] and graph.edges_of_row[row].is_empty() {
+      moved.push(row)
+      places[node] += 1
+    }
+  }
+
+  var leaving = List<RowId>()
+  for row in moved {
+    if places[original[row]] == 0 {
+      leaving.push(row)
+    } else {
+      places[original[row]] -= 1
+      layout.move(graph, row, original[row])
+    }
+  }
+
+  var first_free = 0
+  for row in leaving {
+    while places[first_free] == 0 { first_free += 1 }
+    if places[layout.placement[row]] == 0 { layout.move(graph, row, first_free) }
+    places[layout.placement[row]] -= 1
+  }
+}
+
 // Where a move may have become needless: a row's own, those of an edge's rows, or those of the rows
 // that wait for room on a node.
 type Check = row(RowId) | edge(Size) | node(NodeId)
@@ -33,7 +69,7 @@ fn Agenda.next(edit self) -> Check? {
 
 // Sends rows back to their original nodes until no move is needless. A row that goes back can make
 // another move needless, by the room that it leaves or by the transactions that it shares.
-pub fn undo_needless_moves(edit layout: Layout, graph: UsageGraph, original: Placement) {
+fn undo_needless_moves(edit layout: Layout, graph: UsageGraph, original: Placement) {
   var agenda = Agenda { waiting: List.filled(layout.room.size, List<RowId>()) }
   for row, home in original { undo_if_needless(edit layout, graph, edit agenda, row, home) }
 

@@ -5,21 +5,27 @@ import ./samples
 import ./transaction { Step, Transaction }
 import ./workload { Workload }
 
-fn without_needless_moves(sample: Workload, start: Placement) -> Placement {
+fn without_waste(sample: Workload, start: Placement) -> Placement {
   graph = UsageGraph.of(sample)
   var layout = Layout(graph, start, sample.capacities)
-  undo_needless_moves(edit layout, graph, sample.placement)
+  remove_waste(edit layout, graph, sample.placement)
   layout.placement
 }
 
-test "undoing leaves no needless move, and adds no move or crossing" (seed: u32) {
+test "tidying leaves no wasted move, and adds no move or crossing" (seed: u32) {
   var rng = random.new(seed)
   sample = samples.small_workload(edit rng)
   start = samples.random_placement(edit rng, sample)
-  tidied = without_needless_moves(sample, start)
+  tidied = without_waste(sample, start)
   expect plain_waste.needless_moves(sample, tidied) == []
+  expect plain_waste.relays(sample, tidied) == []
   expect crossings.total(sample.transactions, tidied) <= crossings.total(sample.transactions, start)
-  for row, node in tidied { expect node == start[row] or node == sample.placement[row] }
+  for row, node in tidied {
+    home = sample.placement[row]
+    is_redirected = start[row] != home and plain_waste.is_lone(sample, row)
+    expect node == start[row] or node == home or is_redirected
+  }
+
   for node, capacity in sample.capacities { expect tidied.count(each => each == node) <= capacity }
 }
 
@@ -38,11 +44,11 @@ test "a long chain of rows that share transactions goes back quickly" {
 
   placement = List.filled(chain + 1, NodeId(0))
   sample = Workload { capacities: [chain + 1, chain], placement, transactions }
-  expect without_needless_moves(sample, start: List.filled(chain, NodeId(1)) + [0]) == placement
+  expect without_waste(sample, start: List.filled(chain, NodeId(1)) + [0]) == placement
 }
 
 test "a long chain of rows that make room for each other goes back quickly" {
   placement = List.filled_by(chain, row => Size(row + 1))
   sample = Workload { capacities: List.filled(chain + 1, Size(1)), placement }
-  expect without_needless_moves(sample, start: List.filled_by(chain, row => row)) == placement
+  expect without_waste(sample, start: List.filled_by(chain, row => row)) == placement
 }

@@ -37,7 +37,9 @@ pub fn has_needless_move(workload: Workload, placement: [NodeId]) -> Bool {
 // The row shares no transaction with another row.
 pub spec fn is_lone(transactions: [Transaction], row: RowId) -> Bool {
   every transaction in transactions {
-    if transaction.rows.has(row) { every other in transaction.rows { other == row } }
+    if transaction.rows.has(row) {
+      every other in transaction.rows { other == row }
+    }
   }
 }
 
@@ -54,4 +56,54 @@ pub spec fn relays_no_lone_row(workload: Workload, placement: [NodeId]) -> Bool 
       }
     }
   }
+}
+
+pub fn relays_a_lone_row(workload: Workload, placement: [NodeId]) -> Bool {
+  require placement.size == workload.placement.size
+  claim result == not relays_no_lone_row(workload, placement)
+
+  lone = lone_rows(workload.transactions, placement.size)
+  var senders = Set<NodeId>()
+  for row, from in workload.placement {
+    invariant every node: NodeId {
+      senders.has(node) == any sent in 0..row {
+        workload.placement[sent] == node and is_lone_move(workload, placement, sent)
+      }
+    }
+
+    if lone[row] and placement[row] != from { senders.add(from) }
+  }
+
+  for row, to in placement {
+    if lone[row] and to != workload.placement[row] and senders.has(to) { return true }
+  }
+
+  false
+}
+
+// Says of each row whether it's lone.
+fn lone_rows(transactions: [Transaction], row_count: Size) -> List<Bool> {
+  claim result.size == row_count
+  claim every row in 0..row_count { result[row] == is_lone(transactions, row) }
+
+  var lone = List.filled(row_count, true)
+  for at, transaction in transactions {
+    invariant lone.size == row_count
+    invariant every row in 0..row_count { lone[row] == is_lone(transactions[..at], row) }
+
+    if transaction.rows.size > 1 {
+      prove transaction.rows[0] != transaction.rows[1]
+      for done, row in transaction.rows {
+        invariant lone.size == row_count
+        invariant every each in 0..row_count {
+          lone[each]
+            == (is_lone(transactions[..at], each) and not transaction.rows[..done].has(each))
+        }
+
+        lone[row] = false
+      }
+    }
+  }
+
+  lone
 }

@@ -11,6 +11,8 @@ test "the checks for wasted moves agree with a plain model" (seed: u32) {
   loop {
     needless = plain_waste.needless_moves(sample, placement)
     expect has_needless_move(sample, placement) == not needless.is_empty()
+    expect relays_a_lone_row(sample, placement)
+      == not plain_waste.relays(sample, placement).is_empty()
 
     row = rng.choice(needless) else break
     placement[row] = sample.placement[row]
