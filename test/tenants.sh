@@ -8,7 +8,8 @@ failed=0
 # leave. A transaction uses a tenant's first row and two of its others, but one time in twenty the
 # last comes from a random tenant.
 generate() {
-  awk -v seed=$seed -v nodes=$nodes -v tenants=$tenants -v size=$size -v capacity=$capacity '
+  awk -v seed=$seed -v nodes=$nodes -v tenants=$tenants -v size=$size -v capacity=$capacity \
+    -v order=$order '
     function below(count) { return int(rand() * count) }
     function shuffle(items,   at, other, held) {
       for (at = rows - 1; at > 0; at--) {
@@ -23,14 +24,23 @@ generate() {
       for (row = 0; row < rows; row++) start[row] = row % nodes
       shuffle(start)
 
+      for (at = 0; at < rows; at++) {
+        declared[at] = order == "interleaved" ? at % tenants * size + int(at / tenants) : at
+        if (order == "reversed") declared[at] = rows - 1 - at
+        name[at] = at
+      }
+
+      if (order == "random") shuffle(declared)
+      shuffle(name)
+
       for (node = 0; node < nodes; node++) print "node n" node, capacity > "workload"
-      for (row = 0; row < rows; row++) print "row r" row, "n" start[row], 0 > "workload"
+      for (at = 0; at < rows; at++) print "row r" name[declared[at]], "n" start[at], 0 > "workload"
       for (txn = 0; txn < 50000; txn++) {
         tenant = below(tenants)
         guest = below(20) == 0 ? below(tenants) : tenant
         second = tenant * size + 1 + below(size - 1)
         do { third = guest * size + 1 + below(size - 1) } while (third == second)
-        print "txn read r" tenant * size "; read r" second "; read r" third > "workload"
+        print "txn read r" name[tenant * size] "; read r" name[second] "; read r" name[third] > "workload"
         crossings += int(tenant * nodes / tenants) != int(guest * nodes / tenants)
       }
 
@@ -43,12 +53,27 @@ check() {
   "$PROGRAM" plan workload > report
   planned=$(awk 'NR == 1 { print $4 }' report)
   [ $((4 * planned)) -le $((5 * whole)) ] || {
-    echo "$planned crossings, but $whole with whole tenants: capacity $capacity"
+    echo "$planned crossings, but $whole with whole tenants: $tenants tenants of $size rows," \
+      "$nodes nodes of $capacity, $order order, seed $seed"
     failed=1
   }
 }
 
-seed=1 nodes=8 tenants=64 size=100
-for capacity in 800 840 960; do check; done
+# Tries each order of declaring the rows, on nodes that are full or have 5% or 20% to spare.
+check_all() {
+  nodes=$1 tenants=$2 size=$3
+  for order in tenant reversed interleaved random; do
+    for percent in 100 105 120; do
+      capacity=$((tenants * size / nodes * percent / 100))
+      seed=$((seed + 1))
+      check
+    done
+  done
+}
+
+seed=0
+for draw in 1 2 3; do check_all 8 64 100; done
+check_all 4 12 500
+check_all 20 400 15
 
 exit $failed
