@@ -5,11 +5,11 @@ import ./transaction { RowId }
 import ./usage { UsageGraph }
 import ./workload { NodeId, Placement, Workload }
 
-// Returns a placement that fits every node, given that the workload's own does.
-pub fn packed(workload: Workload, usage_graph: UsageGraph) -> Placement {
+// Returns a placement that fits every node, given that the workload's own does. Each row has to be
+// in one cluster.
+pub fn packed(workload: Workload, clusters: [List<RowId>]) -> Placement {
   var placement = workload.placement, room = copy workload.capacities
-  largest_node = room.max() else return placement
-  for cluster in clusters(usage_graph, largest_node).sorted_by(rows => -rows.size) {
+  for cluster in clusters.sorted_by(rows => -rows.size) {
     // A cluster that fits nowhere spills over to other nodes.
     var left = cluster[..]
     while not left.is_empty() {
@@ -27,7 +27,7 @@ pub fn packed(workload: Workload, usage_graph: UsageGraph) -> Placement {
 }
 
 // Joins the rows of each edge, heaviest edge first, unless the cluster would exceed `limit`.
-fn clusters(usage_graph: UsageGraph, limit: Size) -> List<List<RowId>> {
+pub fn by_heaviest_edges(usage_graph: UsageGraph, limit: Size) -> List<List<RowId>> {
   row_count = usage_graph.edges_of_row.size
   var sets = UnionFind(), sizes = List.filled(row_count, 1)
   for edge in usage_graph.edges.sorted_by(edge => -edge.weight) {

@@ -1,5 +1,6 @@
 // Searches for a placement with fewer crossings. It only proposes, and plan.accept decides.
 import ./clusters
+import ./communities
 import ./crossings { exact_crossings }
 import ./layout { Layout }
 import ./plan { Plan }
@@ -36,7 +37,16 @@ pub fn make_plan(workload: Workload) -> Plan? {
   claim if result is some(chosen) { waste.relays_no_lone_row(workload, chosen.placement) }
 
   graph = UsageGraph.of(workload)
-  starts = [workload.placement, clusters.packed(workload, graph)]
+  largest_node = try workload.capacities.max()
+
+  // Clusters grow until they fill a node, which suits groups that should share one. Communities
+  // stop at a group's own edge, so many of them can be packed without splitting any.
+  starts = [
+    workload.placement,
+    clusters.packed(workload, clusters.by_heaviest_edges(graph, largest_node)),
+    clusters.packed(workload, communities.find(graph, largest_node)),
+  ]
+
   plans = starts.filter_map(start => plan.accept(workload, refined(workload, graph, start)))
   plans.min_by(each => (each.crossings_after, each.moves.size))
 }

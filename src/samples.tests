@@ -1,6 +1,6 @@
 // Random workloads for the other modules' tests.
 import random
-import ./transaction { Step, Transaction }
+import ./transaction { RowId, Step, Transaction }
 import ./workload { NodeId, Placement, Workload }
 
 // Makes a workload whose nodes have from zero to two free places each. Its values are small, so
@@ -35,6 +35,8 @@ pub fn random_placement(edit rng: random.Rng, workload: Workload) -> Placement {
   for node, capacity in workload.capacities { places.grow_by(capacity, node) }
   rng.sample(places, workload.placement.size)
 }
+
+pub fn reading(rows: [RowId]) -> Transaction { Transaction(rows.map(row => Step.look(row))) }
 
 fn random_step(edit rng: random.Rng, rows: Int) -> Step {
   row = rng.below(rows)

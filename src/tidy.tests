@@ -1,8 +1,8 @@
 import random
 import ./crossings
 import ./plain_waste
-import ./samples
-import ./transaction { Step, Transaction }
+import ./samples { reading }
+import ./transaction { Transaction }
 import ./workload { Workload }
 
 fn without_waste(sample: Workload, start: Placement) -> Placement {
@@ -28,8 +28,6 @@ test "tidying leaves no wasted move, and adds no move or crossing" (seed: u32) {
 
   for node, capacity in sample.capacities { expect tidied.count(each => each == node) <= capacity }
 }
-
-fn reading(rows: [RowId]) -> Transaction { Transaction(rows.map(row => Step.look(row))) }
 
 // Checking every row again after each one goes back would take far longer than a test may.
 const chain = 20_000
