@@ -1,4 +1,5 @@
 // Searches for a placement with fewer crossings. It only proposes, and plan.accept decides.
+import parallel
 import ./clusters
 import ./communities
 import ./crossings { exact_crossings }
@@ -40,14 +41,15 @@ pub fn make_plan(workload: Workload) -> Plan? {
   largest_node = try workload.capacities.max()
 
   // Clusters grow until they fill a node, which suits groups that should share one. Communities
-  // stop at a group's own edge, so many of them can be packed without splitting any.
+  // stop at a group's boundary, so many of them can be packed without splitting any.
   starts = [
     workload.placement,
     clusters.packed(workload, clusters.by_heaviest_edges(graph, largest_node)),
     clusters.packed(workload, communities.find(graph, largest_node)),
   ]
 
-  plans = starts.filter_map(start => plan.accept(workload, refined(workload, graph, start)))
+  proposals = parallel.map(starts, start => refined(workload, graph, start))
+  plans = proposals.filter_map(proposed => plan.accept(workload, proposed))
   plans.min_by(each => (each.crossings_after, each.moves.size))
 }
 
