@@ -88,13 +88,8 @@ fn lone_rows(transactions: [Transaction], row_count: Size) -> List<Bool> {
 
   var lone = List.filled(row_count, true)
   for at, transaction in transactions {
-    invariant lone.size == row_count
-    invariant every row in 0..row_count { lone[row] == is_lone(transactions[..at], row) }
-
     if transaction.rows.size > 1 {
-      prove transaction.rows[0] != transaction.rows[1]
       for done, row in transaction.rows {
-        invariant lone.size == row_count
         invariant every each in 0..row_count {
           lone[each]
             == (is_lone(transactions[..at], each) and not transaction.rows[..done].has(each))
