@@ -11,6 +11,10 @@ None.
    recorded order.
 5. No row is lost, or can be used on two nodes at once, and each ends up where the plan puts it.
 6. Every transaction is decided exactly once, whichever messages are lost and nodes restart.
+7. A plan has no needless move. A move is needless if its row's old node ends with room, and leaving
+   out just that move would add no crossing.
+8. No node both sends and receives lone rows. A lone row shares no transaction with another row, and
+   may still move to make room.
 
 ## Other rules
 - A transaction runs on the node that has the most of its rows, and each of its rows that lives
@@ -23,6 +27,10 @@ None.
 - The planner is a heuristic. "No plan" means that it found none, and not that none exists. Its effort
   on each row is limited, so planning again from a plan's placement can gain more. It counts
   transactions that will abort, since they lock their rows too.
+- Where transactions mostly stay within tenants of one size, and whole tenants fit the nodes, a plan
+  leaves at most a quarter more crossings than whole tenants do, for any names and order of the rows.
+  Tenants of mixed sizes on nodes with no spare room can leave more, since one may be split.
+  Transactions of more than 32 rows aren't used to tell tenants apart.
 - A workload whose rows don't fit their nodes at the start is refused.
 - A name is one word, with no `#`, `;` or control character. Rows and nodes may share a name.
 - Clients take transactions in the file's order, and each waits for its answer before it takes
