@@ -97,6 +97,8 @@ fn rises_of(rows: [RowId], placement: [NodeId], homes: [NodeId]) -> List<Int> {
   rises
 }
 
+// Only the row's old and new nodes change, so the best node afterward is the new one, the one that
+// was best, or one that tied with it.
 proof fn after_a_move(
   rows: [RowId],
   placement: [NodeId],
