@@ -15,13 +15,24 @@ None.
    out just that move would add no crossing.
 8. No node both sends and receives lone rows. A lone row shares no transaction with another row, and
    may still move to make room.
+9. With `--extra-room N`, no node ever holds more than its capacity plus N rows, whatever the faults.
+   A row that has left counts until its source drops the copy.
+10. Every accepted plan finishes within that limit. So with N of 0, none has a jammed group: nodes
+    that its moves join, in either direction, and that all start full.
+11. With that option, a row leaves only once its destination has set room aside for it, and no
+    transaction waits for a node to have room.
 
 ## Other rules
 - A transaction runs on the node that has the most of its rows, and each of its rows that lives
   elsewhere is one crossing.
 - One plan is made from the whole workload, and handed to the nodes as that workload starts to run.
-- Nothing limits the rows that a node holds while the moves are under way. The report names each node
-  that used extra room.
+- Without `--extra-room`, nothing limits the rows that a node holds while the moves are under way.
+  With or without it, the report names each node that used extra room.
+- `--extra-room` only changes the plan if N is 0 and the usual plan has a jammed group. Like every
+  other number, N has to fit in 64 bits.
+- A pull is put off if its node has no room, or the node can't tell by itself that the remaining
+  moves could do without that room. The request is forwarded to the row's source, so it's no wait for
+  the row, and adds nothing to the delay caused by moving.
 - A move has no price. Fewer crossings win, however many moves they take, and the number of moves
   only breaks ties.
 - The planner is a heuristic. "No plan" means that it found none, and not that none exists. Its effort
