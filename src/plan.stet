@@ -1,6 +1,8 @@
 // Decides whether to accept a proposed placement. This is the only way to make a Plan, so the
 // planner's search doesn't have to be trusted.
 import ./crossings { exact_crossings }
+import ./jams
+import ./room { ExtraRoom }
 import ./transaction { RowId }
 import ./waste
 import ./workload { NodeId, Placement, Workload }
@@ -21,7 +23,7 @@ pub spec fn is_within_capacity(placement: [NodeId], capacities: [Size]) -> Bool 
   }
 }
 
-pub fn accept(workload: Workload, proposed: Placement) -> Plan? {
+pub fn accept(workload: Workload, proposed: Placement, extra_room: ExtraRoom? = none) -> Plan? {
   spec before = exact_crossings(workload.transactions, workload.placement)
   spec after = exact_crossings(workload.transactions, proposed)
   claim (result is not none)
@@ -29,7 +31,8 @@ pub fn accept(workload: Workload, proposed: Placement) -> Plan? {
       and is_within_capacity(proposed, workload.capacities)
       and after < before
       and waste.has_no_needless_move(workload, proposed)
-      and waste.relays_no_lone_row(workload, proposed))
+      and waste.relays_no_lone_row(workload, proposed)
+      and (extra_room != 0 or jams.has_no_jam(workload, proposed)))
   claim if result is some(plan) {
     plan.placement == proposed
       and plan.crossings_before == before
@@ -46,6 +49,7 @@ pub fn accept(workload: Workload, proposed: Placement) -> Plan? {
   if crossings_after >= crossings_before { return none }
   if waste.has_needless_move(workload, proposed) { return none }
   if waste.relays_a_lone_row(workload, proposed) { return none }
+  if extra_room == 0 and not jams.jammed_rows(workload, proposed).is_empty() { return none }
 
   Plan {
     placement: proposed,

@@ -48,3 +48,11 @@ test "a lone row may make room, but not by taking the place of another that has 
   expect accept(crowded, [0, 0, 1, 2]) is not none
   expect accept(crowded, [0, 0, 2, 1]) is none
 }
+
+test "a trade between full nodes is only refused if there's no extra room" {
+  full = workload.parse(sample.replace("east 2", "east 1"))
+  expect accept(full, [1, 1, 0]) is not none
+  expect accept(full, [1, 1, 0], extra_room: 1) is not none
+  expect accept(full, [1, 1, 0], extra_room: 0) is none
+  expect accept(workload.parse(sample), [1, 1, 0], extra_room: 0) is not none
+}

@@ -29,6 +29,17 @@ pub fn small_workload(edit rng: random.Rng) -> Workload {
   random_workload(edit rng, nodes, rows, transactions)
 }
 
+// Makes a small workload whose nodes have from zero to two free places between them.
+pub fn crowded_workload(edit rng: random.Rng) -> Workload {
+  var sample = small_workload(edit rng)
+  for node, edit capacity in sample.capacities {
+    capacity = sample.placement.count(each => each == node)
+  }
+
+  for _ in 0..rng.below(3) { sample.capacities[rng.below(sample.capacities.size)] += 1 }
+  sample
+}
+
 // Deals the workload's rows out at random, within its capacities.
 pub fn random_placement(edit rng: random.Rng, workload: Workload) -> Placement {
   var places = List<NodeId>()

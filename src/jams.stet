@@ -1,0 +1,80 @@
+// Finds the moves that can't be made without extra room. Nodes that moves join form a group, and a
+// group is jammed if all its nodes start full, since no row could go first.
+import ./plan
+import ./transaction { RowId }
+import ./workload { NodeId, Workload }
+
+// These nodes all start full, and no move joins one of them to a node outside.
+pub spec fn is_sealed(nodes: Set<NodeId>, workload: Workload, placement: [NodeId]) -> Bool {
+  (every node, capacity in workload.capacities {
+    if nodes.has(node) { workload.placement.count(each => each == node) >= capacity }
+  })
+    and every row, from in workload.placement {
+      if placement.get(row) is some(to) { nodes.has(from) == nodes.has(to) }
+    }
+}
+
+// The row moves within a jammed group.
+pub spec fn is_jammed(workload: Workload, placement: [NodeId], row: RowId) -> Bool {
+  from = workload.placement.get(row) else return false
+  placement.get(row) != from
+    and any nodes: Set<NodeId> { nodes.has(from) and is_sealed(nodes, workload, placement) }
+}
+
+pub spec fn has_no_jam(workload: Workload, placement: [NodeId]) -> Bool {
+  every row: RowId { not is_jammed(workload, placement, row) }
+}
+
+pub fn jammed_rows(workload: Workload, placement: [NodeId]) -> List<RowId> {
+  require placement.size == workload.placement.size
+  claim every row: RowId { result.has(row) == is_jammed(workload, placement, row) }
+
+  sealed = sealed_nodes(workload, placement)
+  var jammed = List<RowId>()
+  for row, from in workload.placement {
+    invariant every each: RowId {
+      jammed.has(each) == (each < row and is_jammed(workload, placement, each))
+    }
+
+    if placement[row] != from and sealed.has(from) { jammed.push(row) }
+  }
+
+  jammed
+}
+
+// Starts from the full nodes, and takes out each one that moves join to a node with room.
+fn sealed_nodes(workload: Workload, placement: [NodeId]) -> Set<NodeId> {
+  require placement.size == workload.placement.size
+  claim is_sealed(result, workload, placement)
+  claim every nodes: Set<NodeId> {
+    if is_sealed(nodes, workload, placement) {
+      every node in 0..workload.capacities.size { not nodes.has(node) or result.has(node) }
+    }
+  }
+
+  loads = plan.rows_per_node(workload.placement, workload.capacities.size)
+  var sealed = Set<NodeId>(), to_visit = List<NodeId>()
+  for node, capacity in workload.capacities {
+    if loads[node] < capacity { to_visit.push(node) } else { sealed.add(node) }
+  }
+
+  joined = neighbors(workload.placement, placement, loads.size)
+  while to_visit.pop() is some(node) {
+    for other in joined[node] {
+      if sealed.swap_remove(other) { to_visit.push(other) }
+    }
+  }
+
+  sealed
+}
+
+// For each node, the nodes that it sends a row to or gets one from, and itself if it keeps one.
+fn neighbors(before: [NodeId], after: [NodeId], node_count: Size) -> List<Set<NodeId>> {
+  var joined = List.filled(node_count, Set<NodeId>())
+  for row, from in before {
+    joined[from].add(after[row])
+    joined[after[row]].add(from)
+  }
+
+  joined
+}
