@@ -9,13 +9,20 @@ import ./network { Faults, Percent }
 import ./owner { Pace }
 import ./planner
 import ./report
+import ./room { ExtraRoom }
 import ./simulation { Settings }
 import ./workload { Workload }
 
 // Regroups the rows of a simulated database, so that rows which are used together share a node.
 type Command =
-  | plan(workload: cli.FileOrDash)  // print the moves that would reduce a workload's crossings
-  | run(workload: cli.FileOrDash, Options)  // plan, and make the moves while the workload runs
+  // print the moves that would reduce a workload's crossings
+  | plan(workload: cli.FileOrDash, PlanOptions)
+  // plan, and make the moves while the workload runs
+  | run(workload: cli.FileOrDash, Options)
+
+data PlanOptions {
+  extra_room: ExtraRoom?,  // no node may ever hold more than its capacity plus N rows
+}
 
 data Options {
   clients: ClientCount = 4,  // how many transactions run at once
@@ -29,6 +36,7 @@ data Options {
 }
 
 Command is cli.Cli
+PlanOptions is cli.Cli
 Options is cli.Cli
 
 fn Options.settings(self) -> Settings {
@@ -55,24 +63,24 @@ fn print(text: Str) {
 fn execute(command: Command) {
   // The report says "Checked", so it's only written for runs that ended rightly.
   claim before report.experiment_text(observed, outcome, _) {
-    last planner.make_plan(planned) returned accepted
+    last planner.make_plan(planned) returned choice
       and identical(planned, observed)
-      and outcome.is_right(observed, accepted)
+      and outcome.is_right(observed, choice.accepted)
   }
 
   match command {
-    :plan(file) => {
+    :plan(file, options) => {
       observed = read_workload(file)
-      print(report.plan_text(observed, planner.make_plan(observed)))
+      print(report.plan_text(observed, planner.make_plan(observed, options.extra_room)))
     }
     :run(file, options) => {
       observed = read_workload(file)
-      accepted = planner.make_plan(observed)
-      outcome = experiment.conduct(observed, accepted, options.settings()) catch violation {
+      choice = planner.make_plan(observed)
+      outcome = experiment.conduct(observed, choice.accepted, options.settings()) catch violation {
         fail Failure.failed_check(violation)
       }
 
-      print(report.plan_text(observed, accepted))
+      print(report.plan_text(observed, choice))
       print(report.experiment_text(observed, outcome, options.history))
     }
   }

@@ -426,3 +426,213 @@ test "a reader that goes away ends the tool with 141" with scenarios {
     expect process.wait_for_exit(1m) == 141
   })
 }
+
+// Both nodes are full, and the usual plan has cy and bo trade places.
+const full_trade = """
+  node east 2
+  node west 1
+  row ann east 10
+  row cy east 10
+  row bo west 10
+  txn transfer ann bo 1
+  """
+
+test "with a row of extra room, the plan is the usual one" with scenarios {
+  with_tool(() => {
+    stdout = """
+      Crossings: 1 before, 0 after
+      Plan: 2 moves
+        cy: east -> west
+        bo: west -> east
+
+      Node  Capacity  Rows before  Rows after
+      east         2            2           2
+      west         1            1           1
+
+      """
+    expect run_command("plan - --extra-room 1", input: full_trade) == CommandResult { stdout }
+  })
+}
+
+test "with no extra room, a plan leaves out the moves of a jammed group" with scenarios {
+  with_tool(() => {
+    input = """
+      node east 3
+      node west 3
+      node north 1
+      node south 2
+      row ann east 10
+      row al east 10
+      row bo east 10
+      row bea west 10
+      row ben west 10
+      row amy west 10
+      row gus north 10
+      row hal south 10
+      txn transfer ann al 1
+      txn transfer ann al 1
+      txn transfer ann al 1
+      txn transfer ann al 1
+      txn transfer bea ben 1
+      txn transfer bea ben 1
+      txn transfer bea ben 1
+      txn transfer bea ben 1
+      txn transfer bo ann 1
+      txn transfer bo ann 1
+      txn transfer bo bea 1
+      txn transfer bo bea 1
+      txn transfer amy al 1
+      txn transfer amy al 1
+      txn transfer amy al 1
+      txn transfer amy ben 1
+      txn transfer amy ben 1
+      txn transfer gus hal 1
+      """
+    stdout = """
+      Crossings: 6 before, 5 after
+      Crossings with one row of extra room: 4
+      Plan: 1 move
+        gus: north -> south
+
+      Node   Capacity  Rows before  Rows after
+      east          3            3           3
+      west          3            3           3
+      north         1            1           0
+      south         2            1           2
+
+      """
+    expect run_command("plan - --extra-room 0", input) == CommandResult { stdout }
+  })
+}
+
+test "there's no plan if the other moves gain nothing without the jammed ones" with scenarios {
+  with_tool(() => {
+    input = """
+      node east 3
+      node west 3
+      node north 2
+      node south 2
+      row ann east 10
+      row al east 10
+      row bo east 10
+      row bea west 10
+      row ben west 10
+      row amy west 10
+      row gus north 10
+      row gil north 10
+      row hal south 10
+      txn transfer ann al 1
+      txn transfer ann al 1
+      txn transfer ann al 1
+      txn transfer ann al 1
+      txn transfer bea ben 1
+      txn transfer bea ben 1
+      txn transfer bea ben 1
+      txn transfer bea ben 1
+      txn transfer bo ann 1
+      txn transfer bo ann 1
+      txn transfer bo ann 1
+      txn transfer bo bea 1
+      txn transfer bo bea 1
+      txn transfer bo bea 1
+      txn transfer amy al 1
+      txn transfer amy al 1
+      txn transfer amy al 1
+      txn transfer amy ben 1
+      txn transfer amy ben 1
+      txn read amy; read ann; read gus; read gil
+      txn transfer gus hal 1
+      """
+    stdout = """
+      Crossings: 9 before, 9 after
+      Crossings with one row of extra room: 7
+      No plan: none was found that fits and has fewer crossings.
+
+      """
+    expect run_command("plan - --extra-room 0", input) == CommandResult { stdout }
+  })
+}
+
+// If ada takes the room that cy leaves, bo and amy can never trade places.
+const rival_for_east = """
+  node east 4
+  node west 3
+  node north 2
+  node south 1
+  row ann east 10
+  row al east 10
+  row bo east 10
+  row cy east 10
+  row bea west 10
+  row ben west 10
+  row amy west 10
+  row cal north 10
+  row ada south 10
+  txn transfer ann ada 1
+  txn transfer ann ada 1
+  txn transfer ann al 1
+  txn transfer bea ben 1
+  txn transfer amy al 1
+  txn transfer bo bea 1
+  txn transfer cy cal 1
+  """
+
+test "full nodes may trade if a move joins them to a node with room" with scenarios {
+  with_tool(() => {
+    stdout = """
+      Crossings: 5 before, 0 after
+      Plan: 4 moves
+        bo: east -> west
+        cy: east -> north
+        amy: west -> east
+        ada: south -> east
+
+      Node   Capacity  Rows before  Rows after
+      east          4            4           4
+      west          3            3           3
+      north         2            1           2
+      south         1            1           0
+
+      """
+    expect run_command("plan - --extra-room 0", input: rival_for_east) == CommandResult { stdout }
+  })
+}
+
+// If ben takes the room that cy leaves, bo and amy can never trade places.
+const rival_for_west = """
+  node east 4
+  node west 3
+  node north 3
+  row ann east 10
+  row al east 10
+  row abe east 10
+  row bo east 10
+  row bea west 10
+  row amy west 10
+  row cy west 10
+  row cal north 10
+  row ben north 10
+  txn read ann; read al; read abe; read amy
+  txn read bea; read bo; read ben
+  txn transfer cy cal 1
+  """
+
+test "full nodes may trade even if every node gets as many rows as it sends" with scenarios {
+  with_tool(() => {
+    stdout = """
+      Crossings: 4 before, 0 after
+      Plan: 4 moves
+        bo: east -> west
+        amy: west -> east
+        cy: west -> north
+        ben: north -> west
+
+      Node   Capacity  Rows before  Rows after
+      east          4            4           4
+      west          3            3           3
+      north         3            2           2
+
+      """
+    expect run_command("plan - --extra-room 0", input: rival_for_west) == CommandResult { stdout }
+  })
+}

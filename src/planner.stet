@@ -3,8 +3,10 @@ import parallel
 import ./clusters
 import ./communities
 import ./crossings { exact_crossings }
+import ./jams
 import ./layout { Layout }
 import ./plan { Plan }
+import ./room { ExtraRoom }
 import ./tidy
 import ./transaction { RowId }
 import ./usage { UsageGraph }
@@ -25,20 +27,30 @@ const partners_to_try = 16
 // added when the pass began.
 type Partner { loss: Int, row: RowId, refusals: Int = 0 }
 
-// Returns none if the search found nothing better than the workload's own placement.
-pub fn make_plan(workload: Workload) -> Plan? {
-  claim if result is some(chosen) {
+pub data Choice {
+  accepted: Plan?,  // It's none if nothing better than the workload's own placement was found.
+  crossings_with_room: Int? = none,  // What a row of extra room would leave, if that's fewer.
+}
+
+pub fn make_plan(workload: Workload, extra_room: ExtraRoom? = none) -> Choice {
+  claim if result.accepted is some(chosen) {
     exact_crossings(workload.transactions, chosen.placement)
         < exact_crossings(workload.transactions, workload.placement)
       and plan.is_within_capacity(chosen.placement, workload.capacities)
       and plan.are_moves_between(chosen.moves, workload.placement, chosen.placement)
   }
 
-  claim if result is some(chosen) { waste.has_no_needless_move(workload, chosen.placement) }
-  claim if result is some(chosen) { waste.relays_no_lone_row(workload, chosen.placement) }
+  claim if result.accepted is some(chosen) {
+    waste.has_no_needless_move(workload, chosen.placement)
+  }
+
+  claim if result.accepted is some(chosen) { waste.relays_no_lone_row(workload, chosen.placement) }
+  claim if extra_room == 0 and result.accepted is some(chosen) {
+    jams.has_no_jam(workload, chosen.placement)
+  }
 
   graph = UsageGraph.of(workload)
-  largest_node = try workload.capacities.max()
+  largest_node = workload.capacities.max() else return Choice { accepted: none }
 
   // Clusters grow until they fill a node, which suits groups that should share one. Communities
   // stop at a group's boundary, so many of them can be packed without splitting any.
@@ -49,29 +61,74 @@ pub fn make_plan(workload: Workload) -> Plan? {
   ]
 
   proposals = parallel.map(starts, start => refined(workload, graph, start))
-  plans = proposals.filter_map(proposed => plan.accept(workload, proposed))
+  usual = best_plan(workload, proposals, none) else return Choice { accepted: none }
+  if extra_room != 0 or jams.jammed_rows(workload, usual.placement).is_empty() {
+    return Choice { accepted: usual }
+  }
+
+  unjammed = parallel.map(proposals, proposed => unjammed_versions(workload, graph, proposed))
+  accepted = best_plan(workload, unjammed.join([]), extra_room)
+  left = accepted?.crossings_after else usual.crossings_before
+  Choice {
+    accepted,
+    crossings_with_room: if usual.crossings_after < left { usual.crossings_after } else { none },
+  }
+}
+
+fn best_plan(workload: Workload, proposals: [Placement], extra_room: ExtraRoom?) -> Plan? {
+  plans = proposals.filter_map(proposed => plan.accept(workload, proposed, extra_room))
   plans.min_by(each => (each.crossings_after, each.moves.size))
 }
 
+// A row whose trade is jammed may still gain on a node that has room. So the search goes on from
+// what's left of the proposal, but without trades, which would jam it again.
+fn unjammed_versions(
+  workload: Workload,
+  graph: UsageGraph,
+  proposed: Placement,
+) -> List<Placement> {
+  kept = without_jams(workload, graph, proposed)
+  [kept, without_jams(workload, graph, refined(workload, graph, kept, trades: 0))]
+}
+
+// Leaving out a jammed group's moves can make others needless, and leaving out one of those can cut
+// a group off from its only room.
+fn without_jams(workload: Workload, graph: UsageGraph, proposed: Placement) -> Placement {
+  var layout = Layout(graph, proposed, workload.capacities)
+  loop {
+    jammed = jams.jammed_rows(workload, layout.placement)
+    if jammed.is_empty() { return layout.placement }
+
+    for row in jammed { layout.move(graph, row, workload.placement[row]) }
+    tidy.remove_waste(edit layout, graph, workload.placement)
+  }
+}
+
 // Improves a placement that fits, until a pass over the rows gains nothing or the passes run out.
-fn refined(workload: Workload, graph: UsageGraph, start: Placement) -> Placement {
+fn refined(
+  workload: Workload,
+  graph: UsageGraph,
+  start: Placement,
+  trades: Int = trades_to_try,
+) -> Placement {
   var layout = Layout(graph, start, workload.capacities)
   for _ in 0..max_passes {
-    if not improve(edit layout, graph) { break }
+    if not improve(edit layout, graph, trades) { break }
   }
 
   tidy.remove_waste(edit layout, graph, workload.placement)
   layout.placement
 }
 
-// Offers each row the nodes where it would gain, best first. Returns whether any row moved.
-fn improve(edit layout: Layout, graph: UsageGraph) -> Bool {
+// Offers each row the nodes where it would gain, best first, and a trade on the best `trades` of
+// them. Returns whether any row moved.
+fn improve(edit layout: Layout, graph: UsageGraph, trades: Int) -> Bool {
   var partners = partners_by_node(layout, graph), has_moved = false
   for row in 0..layout.placement.size {
     savings = layout.savings(graph, row)
     targets = savings.by_node.keys().filter(node => savings.gain(node) > 0)
     for rank, to in targets.sorted_by(node => -savings.gain(node)) {
-      if rank >= trades_to_try and layout.room[to] == 0 { continue }
+      if rank >= trades and layout.room[to] == 0 { continue }
 
       layout.move(graph, row, to)
       if layout.room[to] >= 0

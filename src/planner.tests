@@ -1,9 +1,10 @@
 import random
 import ./crossings
+import ./plain_jams
 import ./plain_waste
 import ./samples
 
-fn planned(text: Str) -> Placement? { make_plan(workload.parse(text))?.placement }
+fn planned(text: Str) -> Placement? { make_plan(workload.parse(text)).accepted?.placement }
 
 const pair = "row ann east 0\nrow bo west 0\ntxn transfer ann bo 1"
 
@@ -37,7 +38,7 @@ test "whenever one move would help, there's a plan" (seed: u32) {
       moved[row] = node
       has_room = moved.count(each => each == node) <= capacity
       if has_room and crossings.total(sample.transactions, moved) < before {
-        expect make_plan(sample) is not none
+        expect make_plan(sample).accepted is not none
       }
     }
   }
@@ -70,8 +71,68 @@ test "no plan has a wasted move, and nor has any placement that's proposed" (see
     expect plain_waste.needless_moves(sample, proposed) == []
     expect plain_waste.relays(sample, proposed) == []
 
-    chosen = make_plan(sample) else continue
+    chosen = make_plan(sample).accepted else continue
     expect plain_waste.needless_moves(sample, chosen.placement) == []
     expect plain_waste.relays(sample, chosen.placement) == []
   }
+}
+
+test "only a jam with no extra room changes the plan, and the other moves' gain is kept" (
+  seed: u32,
+) {
+  var rng = random.new(seed)
+  for _ in 0..20 {
+    sample = samples.crowded_workload(edit rng)
+    usual = make_plan(sample)
+    expect usual.crossings_with_room is none and make_plan(sample, extra_room: 1) == usual
+
+    tight = make_plan(sample, extra_room: 0)
+    var rest = copy (usual.accepted?.placement else sample.placement)
+    with_room = crossings.total(sample.transactions, rest)
+    jammed = plain_jams.jammed_rows(sample, rest)
+    if jammed.is_empty() {
+      expect tight == usual
+      continue
+    }
+
+    placement = tight.accepted?.placement else sample.placement
+    left = crossings.total(sample.transactions, placement)
+    for row in jammed { rest[row] = sample.placement[row] }
+    expect plain_jams.jammed_rows(sample, placement) == []
+    expect tight.crossings_with_room == if left > with_room { with_room } else { none }
+    if plain_waste.needless_moves(sample, rest) == [] {
+      expect left <= crossings.total(sample.transactions, rest)
+    }
+  }
+}
+
+test "a row whose trade is jammed goes to its second choice, which has room" {
+  sample = workload.parse("""
+    node east 2
+    node west 1
+    node north 2
+    row ann east 0
+    row al east 0
+    row bo west 0
+    row cy north 0
+    txn read ann; read bo
+    txn read ann; read bo
+    txn read bo; read cy
+    """)
+  expect unjammed_versions(sample, UsageGraph.of(sample), [0, 1, 0, 2])
+    == [[0, 0, 1, 2], [0, 0, 2, 2]]
+}
+
+// Rows 0 and 1 trade, and so do 2 and 3. Row 4 takes the only room, which brings it to row 5. That
+// gains nothing once row 0 is back with row 6.
+test "a group that's jammed by leaving out another's moves is left out too" {
+  sample = Workload {
+    capacities: [2, 1, 2, 1, 2],
+    placement: [0, 1, 2, 3, 2, 4, 0],
+    transactions: [samples.reading([0, 4, 5, 6])],
+  }
+
+  proposed: Placement = [1, 0, 3, 2, 4, 4, 0]
+  expect jams.jammed_rows(sample, proposed) == [0, 1]
+  expect without_jams(sample, UsageGraph.of(sample), proposed) == sample.placement
 }

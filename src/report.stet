@@ -6,15 +6,19 @@ import ./history { History }
 import ./meter { Meter }
 import ./network
 import ./plan { Plan }
+import ./planner { Choice }
 import ./workload { Workload }
 
-pub fn plan_text(workload: Workload, accepted: Plan?) -> Text {
-  some(chosen) = accepted else {
-    before = crossings.total(workload.transactions, workload.placement)
-    return "Crossings: {before} before, {before} after\nNo plan: none was found that fits and has fewer crossings.\n"
+pub fn plan_text(workload: Workload, choice: Choice) -> Text {
+  before = choice.accepted?.crossings_before
+    else crossings.total(workload.transactions, workload.placement)
+  var text = "Crossings: {before} before, {choice.accepted?.crossings_after else before} after\n"
+  if choice.crossings_with_room is some(fewer) {
+    text += "Crossings with one row of extra room: {fewer}\n"
   }
 
-  var text = "Crossings: {chosen.crossings_before} before, {chosen.crossings_after} after\n"
+  chosen = choice.accepted
+    else return text + "No plan: none was found that fits and has fewer crossings.\n"
   text += "Plan: {counted(chosen.moves.size, "move")}\n"
   nodes = workload.node_names
   for move in chosen.moves {

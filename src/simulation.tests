@@ -33,7 +33,7 @@ test "an empty workload ends at once" {
 
 test "rows that move under running transactions keep a serial outcome" (seed: u32) {
   sample = sample_for(seed)
-  chosen = planner.make_plan(sample) else return
+  chosen = planner.make_plan(sample).accepted else return
   faults = each(Faults {}, stormy)
   finished = run(sample, chosen.moves, Settings { seed, clients: 5, faults, restarts: each(0, 20) })
   model.expect_serial_outcome(sample, finished.cluster, chosen.placement)
@@ -54,7 +54,7 @@ test "only time in which a transaction lacks a moving row counts as its delay" (
   var rng = random.new(seed)
   count = rng.between(1, 8)
   sample = samples.random_workload(edit rng, nodes: 3, rows: 8, transactions: count)
-  chosen = planner.make_plan(sample) else return
+  chosen = planner.make_plan(sample).accepted else return
   faults = Faults { loss: rng.below(60), repeats: rng.below(100), lag: each(0, 30) }
   restarts = each(0, 20)
   var simulation = Simulation(sample, chosen.moves, Settings { seed, clients: 8, faults })
