@@ -62,11 +62,7 @@ test "whatever is replayed, lost or restarted, rows stay intact and the outcome 
   var rng = random.new(seed)
   sample = samples.random_workload(edit rng, node_count, row_count, transactions: 10)
   placement = List.filled_by(row_count, _ => Size(rng.below(node_count)))
-  var moves = List<Move>()
-  for row, from in sample.placement {
-    if from != placement[row] { moves.push(Move { row, from, to: placement[row] }) }
-  }
-
+  moves = samples.moves_to(sample, placement)
   var cluster = Cluster(sample, moves, clients: 3, pace: 1), adversary = Adversary { rng }
   for _ in 0..adversary.rng.below(1500) {
     adversary.meddle(edit cluster)

@@ -1,5 +1,6 @@
 // Random workloads for the other modules' tests.
 import random
+import ./plan { Move }
 import ./transaction { RowId, Step, Transaction }
 import ./workload { NodeId, Placement, Workload }
 
@@ -29,9 +30,13 @@ pub fn small_workload(edit rng: random.Rng) -> Workload {
   random_workload(edit rng, nodes, rows, transactions)
 }
 
-// Makes a small workload whose nodes have from zero to two free places between them.
 pub fn crowded_workload(edit rng: random.Rng) -> Workload {
-  var sample = small_workload(edit rng)
+  sample = small_workload(edit rng)
+  crowded(edit rng, sample)
+}
+
+// Leaves the workload's nodes from zero to two free places between them.
+pub fn crowded(edit rng: random.Rng, take sample: Workload) -> Workload {
   for node, edit capacity in sample.capacities {
     capacity = sample.placement.count(each => each == node)
   }
@@ -45,6 +50,15 @@ pub fn random_placement(edit rng: random.Rng, workload: Workload) -> Placement {
   var places = List<NodeId>()
   for node, capacity in workload.capacities { places.grow_by(capacity, node) }
   rng.sample(places, workload.placement.size)
+}
+
+pub fn moves_to(workload: Workload, placement: Placement) -> List<Move> {
+  var moves = List<Move>()
+  for row, from in workload.placement {
+    if from != placement[row] { moves.push(Move { row, from, to: placement[row] }) }
+  }
+
+  moves
 }
 
 pub fn reading(rows: [RowId]) -> Transaction { Transaction(rows.map(row => Step.look(row))) }
