@@ -74,7 +74,7 @@ pub fn Owner.pulled(edit self, row: RowId, edit out: Outbox) {
 pub fn Owner.receive_row(edit self, shipment: Shipment, edit out: Outbox) {
   id = shipment.id
   if @store.install(id, shipment.row) {
-    out.note(:installed(id, shipment.cause, @node, @store.rows.size + @store.in_transit.size))
+    out.note(:installed(id, shipment.cause, @node, @store.rows_on_disk()))
     @send_grant(id, edit out)
     @serve_next(id, edit out)
   } else if @store.rows.has(id) {

@@ -1,5 +1,7 @@
 // The rows on one node's disk, with their locks and the progress of their moves. All of it survives
 // a restart.
+import ./intake { Intake }
+import ./room { Limit }
 import ./transaction { RowId, Values }
 import ./workload { NodeId }
 
@@ -18,6 +20,7 @@ pub data Row { value: Int, stamp: Stamp = 0, holder: Locker? = none }
 pub data Assignment {
   sources: Map<RowId, NodeId> = Map(),
   destinations: Map<RowId, NodeId> = Map(),
+  intake: Intake = Intake(),  // Only a node with a limit needs one.
 }
 
 pub type Store {
@@ -27,6 +30,9 @@ pub type Store {
   pub readonly awaited: Map<RowId, NodeId> = Map(),  // Rows yet to arrive, with their sources.
   pub readonly destinations: Map<RowId, NodeId> = Map(),  // Kept afterward, to forward requests.
   pub readonly in_transit: Map<RowId, Row> = Map(),  // Rows that left, until they're acknowledged.
+  pub readonly limit: Limit?,
+  pub readonly reserved: Set<RowId> = Set(),  // Awaited rows that have room set aside for them.
+  pub readonly intake: Intake = Intake(),
   installs: ProofOnly<List<RowId>> = proof_only([]),
 }
   claim every id: RowId {
@@ -65,12 +71,25 @@ pub type Store {
     every id, row in old @in_transit { not @in_transit.has(id) or @in_transit.get(id) == row }
   }
 
+  // A node never holds more than its limit, even once every row that it has room for has come.
+  claim if @limit is some(limit) {
+    @rows.size + @in_transit.size + @reserved.size <= limit.capacity + limit.extra
+  }
+
+  // Room stays set aside until its row has come, since the row may be on its way.
+  claim every method {
+    every id in old @reserved { @reserved.has(id) or @rows.has(id) }
+  }
+
   claim every method { @follows(old self) }
 
 // This is the earlier store after some more steps, and not a new one or an old copy put in its
 // place. The claims above only cover a store's own methods, so whatever holds one claims this too.
 pub spec fn Store.follows(self, earlier: Store) -> Bool {
-  @remembers_installs(earlier) and @keeps_plan(earlier) and @keeps_rows(earlier)
+  @remembers_installs(earlier)
+    and @keeps_plan(earlier)
+    and @keeps_rows(earlier)
+    and @limit == earlier.limit
 }
 
 pub spec fn Store.has_installed(self, id: RowId) -> Bool { @installs.has(id) }
@@ -120,17 +139,24 @@ pub proof fn is_never_awaited_again(earlier: Store, later: Store, id: RowId) {
   claim later.has_installed(id) and not later.awaited.has(id)
 }
 
-pub fn Store.new(values: Values) -> Store {
+pub fn Store.new(values: Values, limit: Limit? = none) -> Store {
   claim every id: RowId {
     result.rows.get(id) == values.get(id).map(value => Row { value })
   }
 
   claim not result.has_plan
+  claim result.limit == limit
 
   var rows = Map<RowId, Row>()
   for id, value in values { rows[id] = Row { value } }
-  Store { rows }
+  if limit is some(given) and not given.allows(rows.size) {
+    panic("a workload's rows fit their nodes")
+  }
+
+  Store { rows, limit }
 }
+
+pub fn Store.rows_on_disk(self) -> Int { @rows.size + @in_transit.size }
 
 // Returns whether `locker` now has the lock. It's safe to repeat.
 pub fn Store.lock(edit self, id: RowId, locker: Locker) -> Bool {
@@ -181,6 +207,23 @@ pub fn Store.adopt(edit self, take assignment: Assignment) {
   @has_plan = true
   @awaited = assignment.sources
   @destinations = assignment.destinations
+  @intake = assignment.intake
+}
+
+pub fn Store.has_room_for(self, id: RowId) -> Bool { @limit is none or @reserved.has(id) }
+
+// Sets room aside for an awaited row, if there's any to give it. It's safe to repeat.
+pub fn Store.reserve(edit self, id: RowId) {
+  limit = @limit else return
+  if @intake.admit(id, limit, @rows_on_disk() + @reserved.size) { @reserved.add(id) }
+}
+
+// Sets room aside for the background move's next row, and returns whether it could.
+pub fn Store.reserve_next(edit self) -> Bool {
+  limit = @limit else return false
+  id = @intake.admit_next(limit, @rows_on_disk() + @reserved.size) else return false
+  @reserved.add(id)
+  true
 }
 
 // Gives up a row. Its lock goes with it, so a move never has to wait for a transaction.
@@ -194,18 +237,19 @@ pub fn Store.depart(edit self, id: RowId) {
 }
 
 // Installs the first copy of a row to arrive, whether it was pulled or sent in the background, and
-// returns false for any other.
+// returns false for any other, or if the row has no room.
 pub fn Store.install(edit self, id: RowId, row: Row) -> Bool {
-  claim result == (old @awaited).has(id)
+  claim result == ((old @awaited).has(id) and (old self).has_room_for(id))
   claim if result {
     @rows.get(id) == row and @has_installed(id) and not @awaited.has(id)
   } else {
     identical(self, old self)
   }
 
-  if not @awaited.has(id) { return false }
+  if not @awaited.has(id) or not @has_room_for(id) { return false }
 
   _ = @awaited.swap_remove(id)
+  _ = @reserved.swap_remove(id)
   @rows[id] = row
   if row.holder is not none { @locked.add(id) }
   @installs = proof_only(@installs + [id])

@@ -1,3 +1,6 @@
+import ./samples
+import ./workload { Workload }
+
 const first = Locker { transaction: 1, coordinator: 0 }
 const second = Locker { transaction: 2, coordinator: 0 }
 
@@ -50,4 +53,27 @@ test "a lock moves with its row, and the source keeps a copy until it's told to 
 
   source.forget(0)
   expect source.in_transit.is_empty()
+}
+
+// The node has row 0 and a free place. It's to send row 0, and get rows 1 and 2.
+test "room that's set aside is taken, and so is that of a copy until it's dropped" {
+  sample = Workload { capacities: [2, 2], placement: [0, 1, 1] }
+  var store = Store(Map.of_pairs([(0, 10)]), Limit { capacity: 2, extra: 0 })
+  store.adopt(Assignment {
+    sources: Map.of_pairs([(1, 1), (2, 1)]),
+    destinations: Map.of_pairs([(0, 1)]),
+    intake: intake.for_nodes(sample, samples.moves_to(sample, [1, 0, 0]), extra_room: 0)[0],
+  })
+
+  for id in [2, 2, 1] { store.reserve(id) }
+  expect store.reserved.keys() == [2] and not store.install(1, Row { value: 11 })
+  expect store.install(2, Row { value: 12 })
+
+  store.depart(0)
+  expect not store.reserve_next()
+
+  store.forget(0)
+  store.reserve(2)  // A late request gets no room for a row that has come.
+  expect store.reserve_next() and store.install(1, Row { value: 11 })
+  expect store.reserved.is_empty()
 }
