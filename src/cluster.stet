@@ -5,6 +5,7 @@ import ./messages { Address, Envelope, Outbox }
 import ./node { Node }
 import ./owner { Pace }
 import ./plan { Move }
+import ./room { ExtraRoom }
 import ./workload { NodeId, Workload }
 
 pub type Cluster { pub readonly nodes: List<Node>, pub readonly driver: Driver }
@@ -33,8 +34,17 @@ pub spec fn Cluster.follows(self, earlier: Cluster) -> Bool {
   @nodes.size == earlier.nodes.size and every id, each in @nodes { each.follows(earlier.nodes[id]) }
 }
 
-pub fn Cluster.new(workload: Workload, moves: [Move], clients: ClientCount, pace: Pace) -> Cluster {
-  Cluster { nodes: node.start_all(workload, pace), driver: Driver(workload, moves, clients) }
+pub fn Cluster.new(
+  workload: Workload,
+  moves: [Move],
+  clients: ClientCount,
+  pace: Pace,
+  extra_room: ExtraRoom? = none,
+) -> Cluster {
+  Cluster {
+    nodes: node.start_all(workload, pace, extra_room),
+    driver: Driver(workload, moves, clients, extra_room),
+  }
 }
 
 pub fn Cluster.deliver(edit self, take envelope: Envelope, now: Int) -> Outbox {

@@ -2,8 +2,10 @@
 // The driver also hands the plan to the nodes.
 import ./crossings
 import ./custody
+import ./intake
 import ./messages { Outbox, Reply, Submission }
 import ./plan { Move }
+import ./room { ExtraRoom }
 import ./store { Assignment, TransactionId }
 import ./workload { NodeId, Placement, Workload }
 
@@ -39,7 +41,12 @@ pub spec fn Driver.may_send_all(self, out: Outbox) -> Bool {
   }
 }
 
-pub fn Driver.new(workload: Workload, moves: [Move], clients: ClientCount) -> Driver {
+pub fn Driver.new(
+  workload: Workload,
+  moves: [Move],
+  clients: ClientCount,
+  extra_room: ExtraRoom? = none,
+) -> Driver {
   require moves.all(move => workload.placement.get(move.row) == move.from and move.to != move.from)
   claim result.homes() == workload.placement
 
@@ -47,6 +54,10 @@ pub fn Driver.new(workload: Workload, moves: [Move], clients: ClientCount) -> Dr
   for move in moves {
     unadopted.get_or_insert(move.from, Assignment {}).destinations[move.row] = move.to
     unadopted.get_or_insert(move.to, Assignment {}).sources[move.row] = move.from
+  }
+
+  if extra_room is some(extra) {
+    for node, each in intake.for_nodes(workload, moves, extra) { unadopted[node].intake = each }
   }
 
   Driver { workload, clients, moves, unadopted, routing: workload.placement }

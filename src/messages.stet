@@ -28,7 +28,8 @@ pub type Message =
   | grant(Grant)
   | release(Release)
   | adopt(Assignment)
-  | pull(RowId)  // A transaction is waiting for this row, so send it now.
+  | pull(RowId)    // A transaction is waiting for this row, so send it now.
+  | invite(RowId)  // Room is set aside for this row, so send it when the pace allows.
   | ship(Shipment)
   | stored(RowId)  // The row is on its destination's disk.
 
@@ -48,7 +49,8 @@ pub type Note =
   | needs(row: RowId?, transaction: TransactionId)  // It's the next to lock, or none once all are.
   | missed(row: RowId, transaction: TransactionId)  // The row has left, or has yet to arrive.
   | installed(row: RowId, cause: Cause, node: NodeId, rows_on_disk: Int)
-  | ignored_copy  // A row came again after it was installed.
+  | put_off(row: RowId)  // It wasn't pulled, for lack of room.
+  | ignored_copy         // A row came again after it was installed.
 
 // What one step of a node sends. It leaves only after the step's changes are on disk.
 pub data Outbox { envelopes: List<Envelope> = [], notes: List<Note> = [] }

@@ -12,6 +12,7 @@ type Need { row: RowId, missed_at: Int? = none }
 pub type Meter {
   pub readonly arrivals: Map<RowId, Arrival> = Map(),
   pub readonly ignored_copies: Int = 0,
+  pub readonly put_off: Set<RowId> = Set(),          // The rows that had a pull put off.
   pub readonly peak_rows: Map<NodeId, Int> = Map(),  // For each node that received a row.
 
   // How long each transaction waited for rows that were on their way, if it did.
@@ -35,6 +36,7 @@ pub fn Meter.record(edit self, note: Note, now: Int) {
       edit peak = @peak_rows.get_or_insert(node, 0)
       peak = max(peak, rows_on_disk)
     }
+    :put_off(row) => @put_off.add(row)
     :ignored_copy => @ignored_copies += 1
   }
 }

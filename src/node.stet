@@ -5,6 +5,7 @@ import ./custody
 import ./handover
 import ./messages { Message, Outbox }
 import ./owner { Owner, Pace }
+import ./room { ExtraRoom }
 import ./store { Stamp, Store }
 import ./transaction { RowId, Values }
 import ./workload { Workload }
@@ -20,8 +21,12 @@ pub spec fn Node.follows(self, earlier: Node) -> Bool {
 }
 
 // Returns the workload's nodes, each with the rows that it starts with.
-pub fn start_all(workload: Workload, pace: Pace) -> List<Node> {
+pub fn start_all(workload: Workload, pace: Pace, extra_room: ExtraRoom? = none) -> List<Node> {
   claim custody.is_sound(result, workload.placement)
+  claim result.size == workload.capacities.size
+  claim every at, each in result {
+    each.owner.store.limit == room.limit_of(workload.capacities[at], extra_room)
+  }
 
   var values = List.filled(workload.capacities.size, Values())
   for row, node in workload.placement {
@@ -35,7 +40,11 @@ pub fn start_all(workload: Workload, pace: Pace) -> List<Node> {
 
   List.filled_by(values.size, node => Node {
     coordinator: Coordinator(node),
-    owner: Owner(node, pace, Store(values[node])),
+    owner: Owner(
+      node,
+      pace,
+      Store(values[node], room.limit_of(workload.capacities[node], extra_room)),
+    ),
   })
 }
 
@@ -50,6 +59,7 @@ pub fn Node.receive(edit self, take message: Message, now: Stamp, edit out: Outb
     :release(release) => @owner.release(release, edit out)
     :adopt(assignment) => @owner.adopt(assignment, edit out)
     :pull(row) => @owner.pulled(row, edit out)
+    :invite(row) => @owner.invited(row, edit out)
     :ship(shipment) => @owner.receive_row(shipment, edit out)
     :stored(row) => @owner.stored(row)
   }

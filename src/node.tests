@@ -1,4 +1,6 @@
+import ./driver { Driver }
 import ./messages { Envelope, Grant, Release }
+import ./samples
 import ./store { Assignment, Locker, TransactionId }
 import ./workload { NodeId }
 
@@ -127,4 +129,66 @@ test "a node that doesn't have the plan neither gives up a row nor acknowledges 
   _ = nodes[east].answer(leaving)
   shipment = only_message(nodes[east].on_timer())
   expect nodes[west].answer(shipment).is_empty()
+}
+
+// The nodes have no extra room, and have been handed the plan that leads to `ending`.
+fn limited_nodes(text: Str, ending: List<NodeId>) -> List<Node> {
+  sample = workload.parse(text)
+  var nodes = start_all(sample, pace: 1, extra_room: 0), out = Outbox {}
+  var clients = Driver(sample, samples.moves_to(sample, ending), clients: 1, extra_room: 0)
+  clients.tick(0, edit out)
+  for envelope in out.envelopes {
+    if envelope is :to_node(to, message) { _ = nodes[to].answer(message) }
+  }
+
+  nodes
+}
+
+// West is full until row 1 has gone to east.
+test "a pull is put off until there's room, and meanwhile the row is used where it is" {
+  var nodes =
+    limited_nodes("node east 2\nnode west 1\nrow ann east 10\nrow bo west 0", [west, east])
+  var out = Outbox {}
+  nodes[west].receive(lock_for(5), 0, edit out)
+  expect out == Outbox { envelopes: [:to_node(east, lock_for(5))], notes: [:put_off(0)] }
+  expect nodes[east].answer(lock_for(5)) == [grant_to(5, east, 10, 0)]
+  expect nodes[west].on_timer().is_empty()
+
+  expect only_message(nodes[west].answer(:invite(1))) is :ship(_)
+  expect nodes[west].answer(lock_for(6)) == [:to_node(east, lock_for(6))]
+
+  _ = nodes[west].answer(:stored(1))
+  expect nodes[west].answer(lock_for(6)) == [pull]
+}
+
+const three_on_east = "node east 3\nnode west 3\nrow ann east 10\nrow bo east 0\nrow cy east 0"
+
+test "an invitation is repeated, even after a restart, and leaves the other places for pulls" {
+  var nodes = limited_nodes(three_on_east, [west, west, west])
+  expect nodes[east].on_timer().is_empty()
+  for _ in 0..2 {
+    expect nodes[west].on_timer() == [:to_node(east, :invite(0))]
+    nodes[west].restart()
+  }
+
+  for row in [0, 2] {
+    request: Message = :lock(row, Locker { transaction: 5, coordinator: west })
+    expect nodes[west].answer(request) == [:to_node(east, :pull(row))]
+  }
+}
+
+test "invited rows leave no faster than the pace, against which a pulled row counts too" {
+  var nodes = limited_nodes(three_on_east, [west, west, west])
+  _ = nodes[east].on_timer()
+  expect only_message(nodes[east].answer(:invite(0))) is :ship(sent) and sent.cause == :background
+  _ = nodes[east].answer(:stored(0))
+  if each(false, true) { nodes[east].restart() }
+  expect nodes[east].answer(:invite(1)).is_empty()
+
+  expect only_message(nodes[east].answer(:pull(2))) is :ship(_)
+  _ = nodes[east].on_timer()
+  expect nodes[east].answer(:invite(1)).is_empty()
+
+  _ = nodes[east].answer(:stored(2))
+  expect only_message(nodes[east].answer(:invite(1))) is :ship(_)
 }

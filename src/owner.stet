@@ -1,5 +1,7 @@
 // A node's rules for the rows that it holds: who gets each lock next, and how rows move to and from
 // other nodes. A row is sent in the background when its turn comes, or at once if it's pulled.
+// Where nodes have a limit, a row's destination sets room aside before it pulls or invites the row,
+// and its source waits to be asked.
 import sorted { SortedMap }
 import ./handover
 import ./messages { Cause, Grant, Outbox, Release, Shipment }
@@ -19,6 +21,7 @@ pub type Owner {
   pub readonly store: Store,  // On disk.
   waiting: Map<RowId, Queue> = Map(),  // In memory. No queue is empty.
   cursor: Size = 0,  // In memory. How far the background move is through the store's destinations.
+  quota: Int = 0,  // In memory. How many more invited rows may leave before the next timer.
 }
   claim every method { @store.follows(old @store) }
 
@@ -30,6 +33,7 @@ pub fn Owner.new(node: NodeId, pace: Pace, take store: Store) -> Owner {
 pub fn Owner.restart(edit self) {
   @waiting.clear()
   @cursor = 0
+  @quota = 0
 }
 
 // No row is locked, or has yet to finish moving here.
@@ -41,6 +45,16 @@ pub fn Owner.lock(edit self, row: RowId, locker: Locker, edit out: Outbox) {
   if @store.rows.has(row) {
     if @store.lock(row, locker) { return @send_grant(row, edit out) }
   } else {
+    if @store.awaited.get(row) is some(source) {
+      @store.reserve(row)
+
+      // Without room the row can't have left, so the transaction uses it where it is.
+      if not @store.has_room_for(row) {
+        out.note(:put_off(row))
+        return out.send(source, :lock(row, locker))
+      }
+    }
+
     out.note(:missed(row, locker.transaction))
     if @store.destinations.get(row) is some(to) { return out.send(to, :lock(row, locker)) }
     if not @waiting.has(row) { @request_row(row, edit out) }
@@ -68,6 +82,15 @@ pub fn Owner.pulled(edit self, row: RowId, edit out: Outbox) {
     @hand_over(row, :pull, edit out)
   } else if @store.in_transit.has(row) {
     @ship(row, :pull, edit out)
+  }
+}
+
+// If the pace doesn't let the row go yet, its destination will invite it again.
+pub fn Owner.invited(edit self, row: RowId, edit out: Outbox) {
+  if @quota == 0 or @store.in_transit.size >= @pace { return }
+  if @store.rows.has(row) and @store.destinations.has(row) {
+    @quota -= 1
+    @hand_over(row, :background, edit out)
   }
 }
 
@@ -122,6 +145,11 @@ fn Owner.move_in_background(edit self, edit out: Outbox) {
     @ship(row, :background, edit out)
   }
 
+  if @store.limit is not none {
+    @quota = @pace
+    return @invite_rows(edit out)
+  }
+
   while @store.in_transit.size < @pace and @cursor < @store.destinations.size {
     invariant handover.keeps_rules(old self, self, none, old out, out)
     invariant every id, kept in @store.rows { (old @store).rows.get(id) == kept }
@@ -129,6 +157,24 @@ fn Owner.move_in_background(edit self, edit out: Outbox) {
     row = @store.destinations.key_at(@cursor)
     @cursor += 1
     if @store.rows.has(row) { @hand_over(row, :background, edit out) }
+  }
+}
+
+// This sets aside only about as much room as the sources can fill at their pace, which leaves the
+// rest for pulls.
+fn Owner.invite_rows(edit self, edit out: Outbox) {
+  claim handover.keeps_rules(old self, self, none, old out, out)
+
+  while @store.reserved.size / @store.intake.lanes < @pace {
+    invariant handover.keeps_rules(old self, self, none, old out, out)
+
+    if not @store.reserve_next() { break }
+  }
+
+  for row in @store.reserved {
+    invariant handover.keeps_rules(old self, self, none, old out, out)
+
+    if not @waiting.has(row) { out.send(@store.awaited[row], :invite(row)) }
   }
 }
 

@@ -11,3 +11,7 @@ pub fn Limit.allows(self, rows: Int) -> Bool {
 
   rows - @capacity <= @extra
 }
+
+pub fn limit_of(capacity: Size, extra_room: ExtraRoom?) -> Limit? {
+  Limit { capacity, extra: try extra_room }
+}

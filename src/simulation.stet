@@ -8,6 +8,7 @@ import ./meter { Meter }
 import ./network { Faults, Network, Traffic }
 import ./owner { Pace }
 import ./plan { Move }
+import ./room { ExtraRoom }
 import ./workload { Workload }
 
 // These are in milliseconds.
@@ -19,6 +20,7 @@ pub data Settings {
   seed: Int = 1,
   clients: ClientCount = 4,
   pace: Pace = 1,
+  extra_room: ExtraRoom? = none,
   faults: Faults = Faults {},
   restarts: Size = 0,  // There are fewer if the work is done first.
 }
@@ -41,7 +43,7 @@ type Simulation {
 
 fn Simulation.new(workload: Workload, moves: [Move], settings: Settings) -> Simulation {
   Simulation {
-    cluster: Cluster(workload, moves, settings.clients, settings.pace),
+    cluster: Cluster(workload, moves, settings.clients, settings.pace, settings.extra_room),
     network: Network(settings.faults, random.stream(settings.seed, 0)),
     crash_rng: random.stream(settings.seed, 1),
     down_until: List.filled(workload.capacities.size, 0),

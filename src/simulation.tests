@@ -150,3 +150,27 @@ test "a node that's down misses its messages and its timer" {
   simulation.deliver(:to_node(0, :adopt(Assignment {})))
   expect simulation.cluster.nodes[0].owner.store.has_plan != is_down
 }
+
+test "every accepted plan finishes within its extra room, through faults and restarts" (seed: u32) {
+  var rng = random.new(seed)
+  sample = samples.crowded_workload(edit rng)
+  extra_room = each(0, 1)
+  chosen = planner.make_plan(sample, extra_room).accepted else return
+  settings = Settings { seed, pace: each(1, 50), extra_room, faults: stormy, restarts: 20 }
+  finished = run(sample, chosen.moves, settings)
+  model.expect_serial_outcome(sample, finished.cluster, chosen.placement)
+  expect finished.meter.arrivals.keys().sorted() == chosen.moves.map(move => move.row)
+  for node, peak in finished.meter.peak_rows { expect peak <= sample.capacities[node] + extra_room }
+}
+
+// At worst, a request goes to the row's destination, which pulls the row before it answers.
+test "with one client and no faults, no transaction waits for a node to have room" (seed: u32) {
+  var rng = random.new(seed)
+  sample = samples.crowded_workload(edit rng)
+  chosen = planner.make_plan(sample, extra_room: 0).accepted else return
+  finished = run(sample, chosen.moves, Settings { clients: 1, extra_room: 0 })
+  for id, latency in finished.cluster.driver.latencies {
+    rows = sample.transactions[id].rows.size
+    expect latency <= 2 + 4 * rows and (finished.meter.delays.get(id) else 0) <= 2 * rows
+  }
+}
