@@ -1,12 +1,13 @@
 // Runs a workload before, during and after a plan's moves, so that the three can be compared.
-import ./history { History }
+import ./history { History, check_room }
 import ./meter { Meter }
 import ./network { Traffic }
 import ./plan { Move, Plan }
+import ./room { ExtraRoom }
 import ./simulation { Settings }
 import ./workload { Placement, Workload }
 
-// One run that has passed the check of its history.
+// One run that has passed its checks.
 pub data Trial {
   history: History,
   latencies: List<Int>,
@@ -33,11 +34,23 @@ pub spec fn Experiment.is_right(self, workload: Workload, accepted: Plan?) -> Bo
   }
 }
 
+pub spec fn Experiment.is_within_room(self, capacities: [Size], extra_room: ExtraRoom?) -> Bool {
+  if self is :moved(_, during, _) {
+    history.is_within_room(during.meter.peak_rows, capacities, extra_room)
+  } else {
+    true
+  }
+}
+
 // Each run starts from the workload's own values. This fails with a history.Violation if any run
 // ends wrongly, which would be a bug in the nodes' rules.
 pub fn conduct(workload: Workload, accepted: Plan?, settings: Settings) -> Experiment {
   claim if succeeds { result.is_right(workload, accepted) }
-  claim fails == (History.check failed _)
+  claim if succeeds {
+    result.is_within_room(workload.capacities, settings.extra_room)
+  }
+
+  claim fails == (History.check failed _ or check_room failed _)
   claim before simulation.run(_, _, used) { used == settings }
 
   before = trial(workload, [], workload.placement, settings)
@@ -57,5 +70,6 @@ fn trial(workload: Workload, moves: [Move], ending: Placement, settings: Setting
   simulation.Run { cluster, meter, traffic, restarts } = simulation.run(workload, moves, settings)
   history = History.of(cluster.nodes)
   history.check(workload, ending)
+  check_room(meter.peak_rows, workload.capacities, settings.extra_room)
   Trial { history, latencies: cluster.driver.latencies, meter, traffic, restarts }
 }

@@ -1,6 +1,8 @@
-// What a finished run left on the nodes' disks, and the check that it's a serial outcome.
+// What a finished run left on the nodes' disks, and the checks that it's a serial outcome and that
+// no node went over its limit.
 import ./coordinator { Decision }
 import ./node { Node }
+import ./room { ExtraRoom }
 import ./store { TransactionId }
 import ./transaction {
   Abort, RowId, Transaction, Values, is_view, run_alone, other_rows_are_untouched,
@@ -19,6 +21,7 @@ pub table Violation | message: Str {
   not_decided_once  | "a transaction wasn't decided exactly once"
   not_serial        | "a transaction's result isn't the one that its place in the order gives"
   wrong_rows        | "a row is missing, repeated, on the wrong node or has the wrong value"
+  over_limit        | "a node held more rows than its capacity and the extra room allow"
 }
 
 // It has each decision and each row that's on these nodes, as many times as they do, and no other.
@@ -210,6 +213,27 @@ fn check_rows(rows: [FinalRow], placement: Placement, values: [Int]) {
   expected =
     List.filled_by(values.size, id => FinalRow { id, node: placement[id], value: values[id] })
   if rows != expected { fail Violation.wrong_rows }
+}
+
+// `peak_rows` has the most rows that each node held just after an install.
+pub spec fn is_within_room(
+  peak_rows: Map<NodeId, Int>,
+  capacities: [Size],
+  extra_room: ExtraRoom?,
+) -> Bool {
+  extra = extra_room else return true
+  every node, capacity in capacities {
+    if peak_rows.get(node) is some(peak) { peak <= capacity + extra }
+  }
+}
+
+pub fn check_room(peak_rows: Map<NodeId, Int>, capacities: [Size], extra_room: ExtraRoom?) {
+  claim succeeds == is_within_room(peak_rows, capacities, extra_room)
+
+  extra = extra_room else return
+  for node, capacity in capacities {
+    if peak_rows.get(node) is some(peak) and peak - capacity > extra { fail Violation.over_limit }
+  }
 }
 
 // If the nodes' history passes the check, each transaction is in the log of exactly one of them.

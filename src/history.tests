@@ -48,3 +48,10 @@ test "a decision that's wrong fails, though the final values are right" {
   expect check_after(history => history.records[at].decision.abort = :overflow) fails :not_serial
   expect check_after(history => history.records[1].decision.abort = none) fails :not_serial
 }
+
+test "a run fails its check if a node went over its limit, and only if there is one" {
+  peak_rows: Map<NodeId, Int> = Map.of_pairs([(0, 3), (1, 7)])
+  expect check_room(peak_rows, [3, 5], each(0, 1)) fails :over_limit
+  expect check_room(peak_rows, [3, 5], each(2, Int.max_value())) succeeds
+  expect check_room(peak_rows, [3, 5], none) succeeds
+}

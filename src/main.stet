@@ -4,7 +4,7 @@ import io
 import system
 import ./driver { ClientCount }
 import ./experiment
-import ./history { History, Violation }
+import ./history { History, Violation, check_room }
 import ./network { Faults, Percent }
 import ./owner { Pace }
 import ./planner
@@ -27,6 +27,7 @@ data PlanOptions {
 data Options {
   clients: ClientCount = 4,  // how many transactions run at once
   pace: Pace = 1,            // the most rows each node starts moving in the background every 10 ms
+  extra_room: ExtraRoom?,    // no node may ever hold more than its capacity plus N rows
   loss: Percent = 0,         // percent of messages that are lost
   repeats: Percent = 0,      // percent of messages that arrive a second time, late
   lag: Percent = 0,          // percent of messages that take up to 50 ms longer
@@ -41,7 +42,14 @@ Options is cli.Cli
 
 fn Options.settings(self) -> Settings {
   faults = Faults { loss: @loss, repeats: @repeats, lag: @lag }
-  Settings { seed: @seed, clients: @clients, pace: @pace, faults, restarts: @restarts }
+  Settings {
+    seed: @seed,
+    clients: @clients,
+    pace: @pace,
+    extra_room: @extra_room,
+    faults,
+    restarts: @restarts,
+  }
 }
 
 type Failure = failed_check(Violation) | bad_input(Text) | write_failed(Text)
@@ -62,10 +70,12 @@ fn print(text: Str) {
 
 fn execute(command: Command) {
   // The report says "Checked", so it's only written for runs that ended rightly.
-  claim before report.experiment_text(observed, outcome, _) {
-    last planner.make_plan(planned) returned choice
+  claim before report.experiment_text(observed, outcome, extra_room, _) {
+    last planner.make_plan(planned, planned_room) returned choice
+      and planned_room == extra_room
       and identical(planned, observed)
       and outcome.is_right(observed, choice.accepted)
+      and outcome.is_within_room(observed.capacities, extra_room)
   }
 
   match command {
@@ -75,13 +85,13 @@ fn execute(command: Command) {
     }
     :run(file, options) => {
       observed = read_workload(file)
-      choice = planner.make_plan(observed)
+      choice = planner.make_plan(observed, options.extra_room)
       outcome = experiment.conduct(observed, choice.accepted, options.settings()) catch violation {
         fail Failure.failed_check(violation)
       }
 
       print(report.plan_text(observed, choice))
-      print(report.experiment_text(observed, outcome, options.history))
+      print(report.experiment_text(observed, outcome, options.extra_room, options.history))
     }
   }
 }
@@ -101,7 +111,7 @@ fn report_failure(failure: Failure) -> u8 {
 
 fn main() -> u8 {
   // No workload is known to fail the check, so no test of main can show this.
-  claim (result == 1) == (History.check failed _)
+  claim (result == 1) == (History.check failed _ or check_room failed _)
 
   command = cli.read<Command>("regroup") catch e { return cli.report(e) }
   execute(command) catch failure { return report_failure(failure) }

@@ -384,11 +384,13 @@ test "every option reaches the simulation's settings" {
     lag: 6,
     restarts: 7,
     seed: 8,
+    extra_room: 9,
     history: false,
   }
 
   faults = Faults { loss: 4, repeats: 5, lag: 6 }
-  expect options.settings() == Settings { clients: 2, pace: 3, faults, restarts: 7, seed: 8 }
+  expect options.settings()
+    == Settings { clients: 2, pace: 3, faults, restarts: 7, seed: 8, extra_room: 9 }
 }
 
 test "options with which a run could never end are refused" with scenarios {
@@ -634,5 +636,93 @@ test "full nodes may trade even if every node gets as many rows as it sends" wit
 
       """
     expect run_command("plan - --extra-room 0", input: rival_for_west) == CommandResult { stdout }
+  })
+}
+
+test "with no extra room, a jammed trade isn't run" with scenarios {
+  with_tool(() => {
+    stdout = """
+      Crossings: 1 before, 1 after
+      Crossings with one row of extra room: 0
+      No plan: none was found that fits and has fewer crossings.
+
+      Run      Mean latency  Slowest
+      unmoved       4.00 ms     4 ms
+
+      Delay caused by moving: none
+      Messages: 5 sent, 0 lost, 0 repeated, 0 lagged
+      Restarts: 0
+      Transactions: 1 committed, 0 aborted
+      Checked: the final values match running them one at a time in their recorded order.
+
+      """
+    expect run_command("run - --extra-room 0", input: full_trade) == CommandResult { stdout }
+  })
+}
+
+test "without --extra-room, full nodes trade rows and go over" with scenarios {
+  with_tool(() => {
+    stdout = """
+      Crossings: 1 before, 0 after
+      Plan: 2 moves
+        cy: east -> west
+        bo: west -> east
+
+      Node  Capacity  Rows before  Rows after
+      east         2            2           2
+      west         1            1           1
+
+      Run     Mean latency  Slowest
+      before       4.00 ms     4 ms
+      moving       4.00 ms     4 ms
+      after        2.00 ms     2 ms
+
+      Delay caused by moving: none
+      Rows moved: 0 pulled early, 2 in the background, the last at 11 ms
+      Late copies ignored: 0
+      Extra room used while moving: 1 row on east
+      Extra room used while moving: 1 row on west
+      Messages: 13 sent, 0 lost, 0 repeated, 0 lagged
+      Restarts: 0
+      Transactions: 1 committed, 0 aborted
+      Checked: the final values match running them one at a time in their recorded order.
+
+      """
+    expect run_command("run -", input: full_trade) == CommandResult { stdout }
+  })
+}
+
+test "neither a pull nor the background move takes the room that a trade needs" with scenarios {
+  with_tool(() => {
+    input = each(rival_for_east, rival_for_west)
+    faults = each("", "--loss 40 --repeats 40 --lag 40 --restarts 9")
+    for seed in 1..=6 {
+      options = "--extra-room 0 --clients {seed} --pace {seed} --seed {seed} {faults}"
+      output = run_command("run - {options}", input).stdout
+      expect output.contains("Plan: 4 moves\n") and output.contains("\nChecked: ")
+      expect not output.contains("Extra room used")
+    }
+  })
+}
+
+// Each row leaves 1 ms later than it does with no limit, since it waits to be invited.
+test "with room for every row, no pull is put off and --pace sets the speed" with scenarios {
+  with_tool(() => {
+    limit = "--extra-room {each(0, Int.max_value())}"
+    for (pace, last_at) in [(1, 62), (2, 32), (5, 22), (Int.max_value(), 12)] {
+      expect report_on_six_pairs("--clients 6 --pace {pace} {limit}")
+        .contains("Rows moved: 0 pulled early, 6 in the background, the last at {last_at} ms\n")
+    }
+
+    stdout = pair_plan + pair_run.replace("Messages", "Pulls put off for lack of room: 0\nMessages")
+    expect run_command("run pair --clients 1 {limit}") == CommandResult { stdout }
+  })
+}
+
+test "--extra-room only takes a whole number from 0 up" with scenarios {
+  with_tool(() => {
+    command = "{each("run", "plan")} - --extra-room {each("-1", "1.5", "some", "")}"
+    refusal = run_command(command, input: full_trade)
+    expect refusal.exit_code == 2 and refusal.stdout == "" and refusal.stderr.contains("extra-room")
   })
 }

@@ -7,6 +7,7 @@ import ./meter { Meter }
 import ./network
 import ./plan { Plan }
 import ./planner { Choice }
+import ./room { ExtraRoom }
 import ./workload { Workload }
 
 pub fn plan_text(workload: Workload, choice: Choice) -> Text {
@@ -40,7 +41,12 @@ fn node_table(workload: Workload, chosen: Plan) -> Text {
 }
 
 // The details are those of the run in which rows moved, if there was one.
-pub fn experiment_text(workload: Workload, outcome: Experiment, with_history: Bool) -> Text {
+pub fn experiment_text(
+  workload: Workload,
+  outcome: Experiment,
+  extra_room: ExtraRoom?,
+  with_history: Bool,
+) -> Text {
   match outcome {
     :unmoved(only) => "\n"
       + latency_table([timing("unmoved", only)])
@@ -51,7 +57,7 @@ pub fn experiment_text(workload: Workload, outcome: Experiment, with_history: Bo
       "\n"
         + latency_table(timings)
         + "\n"
-        + moving_text(workload, during.meter)
+        + moving_text(workload, during.meter, extra_room)
         + trial_text(workload, during, with_history)
     }
   }
@@ -69,7 +75,7 @@ fn timing(name: Str, trial: Trial) -> List<Text> {
   [name, "{mean.to_fixed(2)} ms", "{slowest} ms"]
 }
 
-fn moving_text(workload: Workload, meter: Meter) -> Text {
+fn moving_text(workload: Workload, meter: Meter, extra_room: ExtraRoom?) -> Text {
   delays = meter.delays.values().filter(delay => delay > 0)
   var text = "Delay caused by moving: "
   text += if delays.max() is some(longest) {
@@ -83,6 +89,10 @@ fn moving_text(workload: Workload, meter: Meter) -> Text {
     meter.arrivals.map((_, arrival) => arrival.time).max() else panic("a plan has a move")
   text += "Rows moved: {pulled} pulled early, {meter.arrivals.size - pulled} in the background, the last at {finished_at} ms\n"
   text += "Late copies ignored: {meter.ignored_copies}\n"
+  if extra_room is not none {
+    text += "Pulls put off for lack of room: {meter.put_off.size}\n"
+  }
+
   for node, capacity in workload.capacities {
     if meter.peak_rows.get(node) is some(peak) and peak > capacity {
       text += "Extra room used while moving: {counted(peak - capacity, "row")} on {workload.node_names[node]}\n"
