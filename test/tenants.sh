@@ -1,5 +1,6 @@
 #!/bin/sh
-# Checks that a plan leaves at most a quarter more crossings than keeping each tenant whole does.
+# Checks that a plan leaves at most a quarter more crossings than keeping each tenant whole does,
+# and that moving pays while it's under way, even with no extra room.
 set -eu
 
 failed=0
@@ -71,9 +72,31 @@ check_all() {
   done
 }
 
+check_moving() {
+  timeout 30 "$PROGRAM" run workload --clients 32 --extra-room 0 "$@" > report && awk '
+    $1 == "before" { before = $2 }
+    $1 == "moving" { moving = $2 }
+    $1 == "Extra" { over = 1 }
+    END { exit over || !(moving < before) }' report || {
+    echo "moving was slow or went over: nodes of $capacity, $order order, seed $seed, $*"
+    grep -v ' -> ' report
+    failed=1
+  }
+}
+
 seed=0
 for draw in 1 2 3; do check_all 8 64 100; done
 check_all 4 12 500
 check_all 20 400 15
+
+nodes=8 tenants=64 size=100
+for order in tenant random; do
+  for capacity in 840 801; do
+    seed=$((seed + 1))
+    generate > /dev/null
+    for pace in 1 50; do check_moving --pace $pace; done
+    check_moving --pace 50 --loss 10 --repeats 10 --lag 10 --restarts 100
+  done
+done
 
 exit $failed
