@@ -34,6 +34,19 @@ pub spec fn Cluster.follows(self, earlier: Cluster) -> Bool {
   @nodes.size == earlier.nodes.size and every id, each in @nodes { each.follows(earlier.nodes[id]) }
 }
 
+// Nodes that start with their limits are within them after any number of steps.
+pub proof fn no_node_goes_over(
+  start: Cluster,
+  later: Cluster,
+  capacities: [Size],
+  extra: ExtraRoom,
+) {
+  require node.have_limits(start.nodes, capacities, extra), later.follows(start)
+  claim every at, each in later.nodes {
+    each.owner.store.rows.size + each.owner.store.in_transit.size <= capacities[at] + extra
+  }
+}
+
 pub fn Cluster.new(
   workload: Workload,
   moves: [Move],

@@ -66,8 +66,10 @@ fn rank_nodes(moves: [Move], ends_full: [Bool]) -> Map<NodeId, Int> {
     if not ends_full[move.from] { starts.push(move.from) }
   }
 
+  // allow(slow-guard): It's one pass over the starts, in each run.
+  postorder = Graph.of_lists(targets).postorder(starts)
   var ranks = Map<NodeId, Int>()
-  for rank, node in Graph.of_lists(targets).postorder(starts).reversed() { ranks[node] = rank }
+  for rank, node in postorder.reversed() { ranks[node] = rank }
   ranks
 }
 

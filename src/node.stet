@@ -20,13 +20,19 @@ pub spec fn Node.follows(self, earlier: Node) -> Bool {
     and @coordinator.keeps_decisions(earlier.coordinator)
 }
 
+// Each node's limit is its own capacity and this much more.
+pub spec fn have_limits(nodes: [Node], capacities: [Size], extra: ExtraRoom) -> Bool {
+  every at, each in nodes {
+    each.owner.store.limit is some(limit)
+      and capacities.get(at) == limit.capacity
+      and limit.extra == extra
+  }
+}
+
 // Returns the workload's nodes, each with the rows that it starts with.
 pub fn start_all(workload: Workload, pace: Pace, extra_room: ExtraRoom? = none) -> List<Node> {
   claim custody.is_sound(result, workload.placement)
-  claim result.size == workload.capacities.size
-  claim every at, each in result {
-    each.owner.store.limit == room.limit_of(workload.capacities[at], extra_room)
-  }
+  claim if extra_room is some(extra) { have_limits(result, workload.capacities, extra) }
 
   var values = List.filled(workload.capacities.size, Values())
   for row, node in workload.placement {

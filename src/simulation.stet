@@ -6,6 +6,7 @@ import ./driver { ClientCount }
 import ./messages { Address, Envelope, Outbox }
 import ./meter { Meter }
 import ./network { Faults, Network, Traffic }
+import ./node { have_limits }
 import ./owner { Pace }
 import ./plan { Move }
 import ./room { ExtraRoom }
@@ -42,6 +43,10 @@ type Simulation {
   claim every sent: Envelope { not @network.carries(sent) or @cluster.can_take(sent) }
 
 fn Simulation.new(workload: Workload, moves: [Move], settings: Settings) -> Simulation {
+  claim if settings.extra_room is some(extra) {
+    have_limits(result.cluster.nodes, workload.capacities, extra)
+  }
+
   Simulation {
     cluster: Cluster(workload, moves, settings.clients, settings.pace, settings.extra_room),
     network: Network(settings.faults, random.stream(settings.seed, 0)),
