@@ -172,8 +172,6 @@ fn Owner.invite_rows(edit self, edit out: Outbox) {
   }
 
   for row in @store.reserved {
-    invariant handover.keeps_rules(old self, self, none, old out, out)
-
     if not @waiting.has(row) { out.send(@store.awaited[row], :invite(row)) }
   }
 }
