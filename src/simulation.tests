@@ -174,3 +174,15 @@ test "with one client and no faults, no transaction waits for a node to have roo
     expect latency <= 2 + 4 * rows and (finished.meter.delays.get(id) else 0) <= 2 * rows
   }
 }
+
+test "a limited node with room for every row takes them from all its sources at once" {
+  sample = Workload {
+    capacities: [3, 3, 6],
+    placement: [0, 0, 0, 1, 1, 1],
+    values: List.filled(6, 0),
+  }
+
+  moves = samples.moves_to(sample, List.filled(6, Size(2)))
+  arrivals = run(sample, moves, Settings { extra_room: 0 }).meter.arrivals
+  expect arrivals.map((_, arrival) => arrival.time) == [12, 12, 22, 22, 32, 32]
+}
