@@ -33,6 +33,8 @@ None.
 - A pull is put off if its node has no room, or the node can't tell by itself that the remaining
   moves could do without that room. The request is forwarded to the row's source, so it's no wait for
   the row, and adds nothing to the delay caused by moving.
+- With `--extra-room`, the background move sets room aside every 10 ms, for about as many rows as
+  `--pace` lets come. Room that's set aside is never taken back, even for a pull or by a restart.
 - A move has no price. Fewer crossings win, however many moves they take, and the number of moves
   only breaks ties.
 - The planner is a heuristic. "No plan" means that it found none, and not that none exists. Its effort
