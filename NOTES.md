@@ -21,6 +21,7 @@ None.
     that its moves join, in either direction, and that all start full.
 11. With that option, a row leaves only once its destination has set room aside for it, and no
     transaction waits for a node to have room.
+12. With `--max-moves M`, no more than M rows change node, in the plan or in the run.
 
 ## Other rules
 - A transaction runs on the node that has the most of its rows, and each of its rows that lives
@@ -28,15 +29,22 @@ None.
 - One plan is made from the whole workload, and handed to the nodes as that workload starts to run.
 - Without `--extra-room`, nothing limits the rows that a node holds while the moves are under way.
   With or without it, the report names each node that used extra room.
-- `--extra-room` only changes the plan if N is 0 and the usual plan has a jammed group. Like every
-  other number, N has to fit in 64 bits.
+- `--extra-room` only changes the plan if N is 0 and the usual plan has a jammed group. With
+  `--max-moves`, that's the usual plan either with that limit or without it. Like every other number,
+  N and M have to fit in 64 bits.
+- The whole plan is the one that the same command makes without `--max-moves`. If it has M moves or
+  fewer, it's the plan, and if there's none, there's no plan. Otherwise at most M moves go where they
+  save the most crossings that the planner can find, even if they aren't among the whole plan's.
+  Rows that only gain together count, and a row that moves to make room takes one of the M.
+- On 64 tenants of 100 rows, on 8 nodes of 960, a limit of 100 or 1,000 saves at least as many
+  crossings as that many of the whole plan's moves do on average.
 - A pull is put off if its node has no room, or the node can't tell by itself that the remaining
   moves could do without that room. The request is forwarded to the row's source, so it's no wait for
   the row, and adds nothing to the delay caused by moving.
 - With `--extra-room`, the background move sets room aside every 10 ms, for about as many rows as
   `--pace` lets come. Room that's set aside is never taken back, even for a pull or by a restart.
-- A move has no price. Fewer crossings win, however many moves they take, and the number of moves
-  only breaks ties.
+- A move has no price. Fewer crossings win, however many moves they take within any `--max-moves`,
+  and the number of moves only breaks ties.
 - The planner is a heuristic. "No plan" means that it found none, and not that none exists. Its effort
   on each row is limited, so planning again from a plan's placement can gain more. It counts
   transactions that will abort, since they lock their rows too.
