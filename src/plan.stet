@@ -9,6 +9,9 @@ import ./workload { NodeId, Placement, Workload }
 
 pub data Move { row: RowId, from: NodeId, to: NodeId }
 
+// The most rows that a plan may move. Where this is optional, none is no limit.
+pub type MaxMoves = Int where it >= 0
+
 pub type Plan {
   pub readonly placement: Placement,
   pub readonly moves: List<Move>,
@@ -23,7 +26,22 @@ pub spec fn is_within_capacity(placement: [NodeId], capacities: [Size]) -> Bool 
   }
 }
 
-pub fn accept(workload: Workload, proposed: Placement, extra_room: ExtraRoom? = none) -> Plan? {
+// No more rows change node than the limit allows.
+pub spec fn is_within_moves(before: [NodeId], after: [NodeId], max_moves: MaxMoves?) -> Bool {
+  most = max_moves else return true
+  rows_changed(before, after) <= most
+}
+
+pub spec fn rows_changed(before: [NodeId], after: [NodeId]) -> Int {
+  range_list(0, before.size).count(row => before.get(row) != after.get(row))
+}
+
+pub fn accept(
+  workload: Workload,
+  proposed: Placement,
+  extra_room: ExtraRoom? = none,
+  max_moves: MaxMoves? = none,
+) -> Plan? {
   spec before = exact_crossings(workload.transactions, workload.placement)
   spec after = exact_crossings(workload.transactions, proposed)
   claim (result is not none)
@@ -32,12 +50,14 @@ pub fn accept(workload: Workload, proposed: Placement, extra_room: ExtraRoom? = 
       and after < before
       and waste.has_no_needless_move(workload, proposed)
       and waste.relays_no_lone_row(workload, proposed)
-      and (extra_room != 0 or jams.has_no_jam(workload, proposed)))
+      and (extra_room != 0 or jams.has_no_jam(workload, proposed))
+      and is_within_moves(workload.placement, proposed, max_moves))
   claim if result is some(plan) {
     plan.placement == proposed
       and plan.crossings_before == before
       and plan.crossings_after == after
       and are_moves_between(plan.moves, workload.placement, proposed)
+      and plan.moves.size == rows_changed(workload.placement, proposed)
   }
 
   if proposed.size != workload.placement.size or not fits(proposed, workload.capacities) {
@@ -51,12 +71,10 @@ pub fn accept(workload: Workload, proposed: Placement, extra_room: ExtraRoom? = 
   if waste.relays_a_lone_row(workload, proposed) { return none }
   if extra_room == 0 and not jams.jammed_rows(workload, proposed).is_empty() { return none }
 
-  Plan {
-    placement: proposed,
-    moves: moves_between(workload.placement, proposed),
-    crossings_before,
-    crossings_after,
-  }
+  moves = moves_between(workload.placement, proposed)
+  if max_moves is some(most) and moves.size > most { return none }
+
+  Plan { placement: proposed, moves, crossings_before, crossings_after }
 }
 
 fn fits(placement: [NodeId], capacities: [Size]) -> Bool {
@@ -91,9 +109,10 @@ pub spec fn are_moves_between(moves: [Move], before: [NodeId], after: [NodeId]) 
     }
 }
 
-fn moves_between(before: [NodeId], after: [NodeId]) -> List<Move> {
+pub fn moves_between(before: [NodeId], after: [NodeId]) -> List<Move> {
   require before.size == after.size
   claim are_moves_between(result, before, after)
+  claim result.size == rows_changed(before, after)
 
   var moves = List<Move>()
   for row, from in before {

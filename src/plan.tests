@@ -56,3 +56,10 @@ test "a trade between full nodes is only refused if there's no extra room" {
   expect accept(full, [1, 1, 0], extra_room: 0) is none
   expect accept(workload.parse(sample), [1, 1, 0], extra_room: 0) is not none
 }
+
+test "a placement is refused if it moves more rows than the limit" {
+  expect accept(workload.parse(sample), [1, 1, 0], max_moves: 2) is not none
+  expect accept(workload.parse(sample), [1, 1, 0], max_moves: 1) is none
+  expect accept(workload.parse(sample), [0, 0, 1], max_moves: 1) is not none
+  expect accept(workload.parse(sample), [0, 0, 1], max_moves: 0) is none
+}
