@@ -7,6 +7,7 @@ import ./experiment
 import ./history { History, Violation, check_room }
 import ./network { Faults, Percent }
 import ./owner { Pace }
+import ./plan { MaxMoves }
 import ./planner
 import ./report
 import ./room { ExtraRoom }
@@ -22,12 +23,14 @@ type Command =
 
 data PlanOptions {
   extra_room: ExtraRoom?,  // no node may ever hold more than its capacity plus N rows
+  max_moves: MaxMoves?,    // move at most M rows
 }
 
 data Options {
   clients: ClientCount = 4,  // how many transactions run at once
   pace: Pace = 1,            // the most rows each node starts moving in the background every 10 ms
   extra_room: ExtraRoom?,    // no node may ever hold more than its capacity plus N rows
+  max_moves: MaxMoves?,      // move at most M rows
   loss: Percent = 0,         // percent of messages that are lost
   repeats: Percent = 0,      // percent of messages that arrive a second time, late
   lag: Percent = 0,          // percent of messages that take up to 50 ms longer
@@ -37,8 +40,8 @@ data Options {
 }
 
 Command is cli.Cli
-PlanOptions is cli.Cli
-Options is cli.Cli
+PlanOptions is cli.Cli { max_moves as "--max-moves M" }
+Options is cli.Cli { max_moves as "--max-moves M" }
 
 fn Options.settings(self) -> Settings {
   faults = Faults { loss: @loss, repeats: @repeats, lag: @lag }
@@ -71,7 +74,7 @@ fn print(text: Str) {
 fn execute(command: Command) {
   // The report says "Checked", so it's only written for runs that ended rightly.
   claim before report.experiment_text(observed, outcome, extra_room, _) {
-    last planner.make_plan(planned, planned_room) returned choice
+    last planner.make_plan(planned, planned_room, _) returned choice
       and planned_room == extra_room
       and identical(planned, observed)
       and outcome.is_right(observed, choice.accepted)
@@ -81,11 +84,12 @@ fn execute(command: Command) {
   match command {
     :plan(file, options) => {
       observed = read_workload(file)
-      print(report.plan_text(observed, planner.make_plan(observed, options.extra_room)))
+      choice = planner.make_plan(observed, options.extra_room, options.max_moves)
+      print(report.plan_text(observed, choice))
     }
     :run(file, options) => {
       observed = read_workload(file)
-      choice = planner.make_plan(observed, options.extra_room)
+      choice = planner.make_plan(observed, options.extra_room, options.max_moves)
       outcome = experiment.conduct(observed, choice.accepted, options.settings()) catch violation {
         fail Failure.failed_check(violation)
       }

@@ -1,11 +1,12 @@
 // Searches for a placement with fewer crossings. It only proposes, and plan.accept decides.
 import parallel
+import ./budget
 import ./clusters
 import ./communities
 import ./crossings { exact_crossings }
 import ./jams
 import ./layout { Layout }
-import ./plan { Plan }
+import ./plan { MaxMoves, Plan }
 import ./room { ExtraRoom }
 import ./tidy
 import ./transaction { RowId }
@@ -30,9 +31,28 @@ type Partner { loss: Int, row: RowId, refusals: Int = 0 }
 pub data Choice {
   accepted: Plan?,  // It's none if nothing better than the workload's own placement was found.
   crossings_with_room: Int? = none,  // What a row of extra room would leave, if that's fewer.
+  crossings_unlimited: Int? = none,  // What no limit on moves would leave, if that's fewer.
 }
 
-pub fn make_plan(workload: Workload, extra_room: ExtraRoom? = none) -> Choice {
+fn Choice.of(accepted: Plan?, with_room: Plan?, whole: Plan?) -> Choice {
+  Choice {
+    accepted,
+    crossings_with_room: crossings_if_fewer(with_room, than: accepted),
+    crossings_unlimited: crossings_if_fewer(whole, than: accepted),
+  }
+}
+
+fn crossings_if_fewer(other: Plan?, than: Plan?) -> Int? {
+  rival = try other
+  left = than?.crossings_after else rival.crossings_before
+  if rival.crossings_after < left { rival.crossings_after } else { none }
+}
+
+pub fn make_plan(
+  workload: Workload,
+  extra_room: ExtraRoom? = none,
+  max_moves: MaxMoves? = none,
+) -> Choice {
   claim if result.accepted is some(chosen) {
     exact_crossings(workload.transactions, chosen.placement)
         < exact_crossings(workload.transactions, workload.placement)
@@ -49,6 +69,10 @@ pub fn make_plan(workload: Workload, extra_room: ExtraRoom? = none) -> Choice {
     jams.has_no_jam(workload, chosen.placement)
   }
 
+  claim if result.accepted is some(chosen) {
+    plan.is_within_moves(workload.placement, chosen.placement, max_moves)
+  }
+
   graph = UsageGraph.of(workload)
   largest_node = workload.capacities.max() else return Choice { accepted: none }
 
@@ -62,21 +86,45 @@ pub fn make_plan(workload: Workload, extra_room: ExtraRoom? = none) -> Choice {
 
   proposals = parallel.map(starts, start => refined(workload, graph, start))
   usual = best_plan(workload, proposals, none) else return Choice { accepted: none }
-  if extra_room != 0 or jams.jammed_rows(workload, usual.placement).is_empty() {
-    return Choice { accepted: usual }
+  var with_room: Plan? = usual
+  if max_moves is some(most) and usual.moves.size > most {
+    with_room =
+      best_plan(workload, budget.proposals(workload, graph, proposals, none, most), none, most)
   }
 
-  unjammed = parallel.map(proposals, proposed => unjammed_versions(workload, graph, proposed))
-  accepted = best_plan(workload, unjammed.join([]), extra_room)
-  left = accepted?.crossings_after else usual.crossings_before
-  Choice {
-    accepted,
-    crossings_with_room: if usual.crossings_after < left { usual.crossings_after } else { none },
+  if extra_room != 0 { return Choice.of(with_room, with_room, whole: usual) }
+
+  var whole: Plan? = usual
+  if has_jam(workload, usual) {
+    unjammed = parallel.map(proposals, proposed => unjammed_versions(workload, graph, proposed))
+    whole = best_plan(workload, unjammed.join([]), extra_room)
   }
+
+  if max_moves is some(most) and whole is some(too_long) and too_long.moves.size > most {
+    var accepted = with_room
+    if with_room is some(limited) and has_jam(workload, limited) {
+      tight =
+        budget.proposals(workload, graph, [limited.placement, too_long.placement], extra_room, most)
+      accepted = best_plan(workload, tight, extra_room, most)
+    }
+
+    return Choice.of(accepted, with_room, whole)
+  }
+
+  Choice.of(whole, with_room, whole)
 }
 
-fn best_plan(workload: Workload, proposals: [Placement], extra_room: ExtraRoom?) -> Plan? {
-  plans = proposals.filter_map(proposed => plan.accept(workload, proposed, extra_room))
+fn has_jam(workload: Workload, chosen: Plan) -> Bool {
+  not jams.jammed_rows(workload, chosen.placement).is_empty()
+}
+
+fn best_plan(
+  workload: Workload,
+  proposals: [Placement],
+  extra_room: ExtraRoom?,
+  max_moves: MaxMoves? = none,
+) -> Plan? {
+  plans = proposals.filter_map(proposed => plan.accept(workload, proposed, extra_room, max_moves))
   plans.min_by(each => (each.crossings_after, each.moves.size))
 }
 
@@ -87,21 +135,8 @@ fn unjammed_versions(
   graph: UsageGraph,
   proposed: Placement,
 ) -> List<Placement> {
-  kept = without_jams(workload, graph, proposed)
-  [kept, without_jams(workload, graph, refined(workload, graph, kept, trades: 0))]
-}
-
-// Leaving out a jammed group's moves can make others needless, and leaving out one of those can cut
-// a group off from its only room.
-fn without_jams(workload: Workload, graph: UsageGraph, proposed: Placement) -> Placement {
-  var layout = Layout(graph, proposed, workload.capacities)
-  loop {
-    jammed = jams.jammed_rows(workload, layout.placement)
-    if jammed.is_empty() { return layout.placement }
-
-    for row in jammed { layout.move(graph, row, workload.placement[row]) }
-    tidy.remove_waste(edit layout, graph, workload.placement)
-  }
+  kept = tidy.without_jams(workload, graph, proposed)
+  [kept, tidy.without_jams(workload, graph, refined(workload, graph, kept, trades: 0))]
 }
 
 // Improves a placement that fits, until a pass over the rows gains nothing or the passes run out.

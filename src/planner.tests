@@ -122,17 +122,3 @@ test "a row whose trade is jammed goes to its second choice, which has room" {
   expect unjammed_versions(sample, UsageGraph.of(sample), [0, 1, 0, 2])
     == [[0, 0, 1, 2], [0, 0, 2, 2]]
 }
-
-// Rows 0 and 1 trade, and so do 2 and 3. Row 4 takes the only room, which brings it to row 5. That
-// gains nothing once row 0 is back with row 6.
-test "a group that's jammed by leaving out another's moves is left out too" {
-  sample = Workload {
-    capacities: [2, 1, 2, 1, 2],
-    placement: [0, 1, 2, 3, 2, 4, 0],
-    transactions: [samples.reading([0, 4, 5, 6])],
-  }
-
-  proposed: Placement = [1, 0, 3, 2, 4, 4, 0]
-  expect jams.jammed_rows(sample, proposed) == [0, 1]
-  expect without_jams(sample, UsageGraph.of(sample), proposed) == sample.placement
-}

@@ -18,6 +18,10 @@ pub fn plan_text(workload: Workload, choice: Choice) -> Text {
     text += "Crossings with one row of extra room: {fewer}\n"
   }
 
+  if choice.crossings_unlimited is some(fewer) {
+    text += "Crossings with no limit on moves: {fewer}\n"
+  }
+
   chosen = choice.accepted
     else return text + "No plan: none was found that fits and has fewer crossings.\n"
   text += "Plan: {counted(chosen.moves.size, "move")}\n"
