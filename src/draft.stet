@@ -1,0 +1,182 @@
+// A placement that's built up in steps. Each brings some rows to one node, sends away as many of
+// that node's as it must, and can be taken back.
+import ./layout { Layout }
+import ./plan
+import ./room { ExtraRoom }
+import ./transaction { RowId }
+import ./usage { UsageGraph }
+import ./workload { NodeId, Placement }
+
+// How many of a full node's rows are asked each time that one of them has to leave.
+const rows_to_ask = 8
+
+// Asking a row visits all its edges, so one with more than `few_edges` is only asked so often.
+const few_edges = 64
+const max_asks = 64
+
+// `gain` is in crossings, and `cost` is how many more rows are away from their original nodes.
+pub type Step {
+  pub readonly gain: Int = 0,
+  pub readonly cost: Int = 0,
+  pub readonly sources: Map<RowId, NodeId> = Map(),  // Where each row that moved was before.
+}
+
+// A way for a row to leave a full node.
+data Exit { row: RowId, to: NodeId, gain: Int, cost: Int }
+
+pub type Draft {
+  pub readonly layout: Layout,
+  pub readonly moved: Int,  // How many rows are away from their original nodes.
+  original: Placement,
+  with_room: Set<NodeId>,
+  is_free: List<Bool>,  // For each node, whether the moves that are joined to it can't be jammed.
+
+  // The rows that could go from one node to another, or to any other, with the most willing last.
+  leavers: Map<(NodeId, NodeId?), List<RowId>>,
+  asks: List<Int>,  // For each row.
+}
+
+// With no extra room, the layout mustn't have a jam.
+pub fn Draft.new(
+  graph: UsageGraph,
+  take layout: Layout,
+  original: Placement,
+  extra_room: ExtraRoom?,
+) -> Draft {
+  moves = plan.moves_between(original, layout.placement)
+  var is_free = layout.room.map(room => extra_room != 0 or room > 0)
+  for move in moves {
+    is_free[move.from] = true
+    is_free[move.to] = true
+  }
+
+  nodes = List.filled_by(layout.room.size, node => NodeId(node))
+  Draft {
+    moved: moves.size,
+    original,
+    with_room: Set.of(nodes.filter(node => layout.room[node] > 0)),
+    is_free,
+    leavers: leavers_of(layout, graph),
+    asks: List.filled(original.size, 0),
+    layout,
+  }
+}
+
+fn leavers_of(layout: Layout, graph: UsageGraph) -> Map<(NodeId, NodeId?), List<RowId>> {
+  var gains = Map<(NodeId, NodeId?), List<(Int, RowId)>>()
+  for row, node in layout.placement {
+    savings = layout.savings(graph, row)
+    gains.get_or_insert((node, none), []).push((-(savings.by_node.get(node) else 0), row))
+    if savings.by_node.keys().filter(to => to != node).max_by(to => savings.gain(to)) is some(to) {
+      gains.get_or_insert((node, to), []).push((savings.gain(to), row))
+    }
+  }
+
+  Map.of_pairs(gains.map((route, rows) => (route, rows.sorted().map(each => each.1))))
+}
+
+// A row that has already moved can move again for nothing, and gives its move back by going home.
+pub fn Draft.cost(self, row: RowId, to: NodeId) -> Int {
+  Int(to != @original[row]) - Int(@layout.placement[row] != @original[row])
+}
+
+// Returns none, and moves nothing, if it finds no way to make room.
+pub fn Draft.gather(edit self, graph: UsageGraph, rows: [RowId], to: NodeId) -> Step? {
+  incoming = rows.filter(row => @layout.placement[row] != to)
+  vacated = Set.of(incoming.map(row => @layout.placement[row])).keys()
+  var is_free = @is_free[to] or vacated.any(node => @is_free[node])
+  candidates = @likely_leavers(to, vacated, incoming.size - @layout.room[to], staying: rows)
+
+  var step = Step {}
+  for row in incoming { @extend(graph, edit step, row, to) }
+
+  var exits = candidates.filter_map(row => @best_exit(graph, row, is_free))
+  exits.sort_by(exit => (exit.gain, -exit.cost))
+  while @layout.room[to] < 0 {
+    exit = exits.pop() else {
+      @undo(graph, step)
+      return none
+    }
+
+    // The rows that left before this one may have taken the room that it wanted.
+    current = @best_exit(graph, exit.row, is_free) else continue
+    @extend(graph, edit step, current.row, current.to)
+    is_free = true
+  }
+
+  step
+}
+
+pub fn Draft.undo(edit self, graph: UsageGraph, step: Step) {
+  for row, source in step.sources { @move(graph, row, source) }
+}
+
+pub fn Draft.keep(edit self, step: Step) {
+  for row, source in step.sources {
+    @is_free[source] = true
+    @is_free[@layout.placement[row]] = true
+  }
+}
+
+fn Draft.extend(edit self, graph: UsageGraph, edit step: Step, row: RowId, to: NodeId) {
+  step.gain += @layout.savings(graph, row).gain(to)
+  step.cost += @cost(row, to)
+  step.sources[row] = @layout.placement[row]
+  @move(graph, row, to)
+}
+
+fn Draft.move(edit self, graph: UsageGraph, row: RowId, to: NodeId) {
+  from = @layout.placement[row]
+  @moved += @cost(row, to)
+  @layout.move(graph, row, to)
+  if @layout.room[from] > 0 { @with_room.add(from) }
+  if @layout.room[to] <= 0 { _ = @with_room.swap_remove(to) }
+}
+
+// The rows to ask when `needed` have to leave a node.
+fn Draft.likely_leavers(
+  edit self,
+  full: NodeId,
+  vacated: [NodeId],
+  needed: Int,
+  staying: [RowId],
+) -> List<RowId> {
+  if needed <= 0 { return [] }
+
+  var destinations = Set<NodeId?>(), found = Set<RowId>()
+  destinations.add(none)
+  for node in vacated { destinations.add(node) }
+  for node in @with_room {
+    if destinations.size >= rows_to_ask { break }
+    destinations.add(node)
+  }
+
+  for to in destinations {
+    edit rows = @leavers.get((full, to)) else continue
+    var best = List<RowId>()
+    while best.size < needed + rows_to_ask and rows.pop() is some(row) {
+      is_spent = @asks[row] >= max_asks
+      if @layout.placement[row] == full and not is_spent { best.push(row) }
+    }
+
+    rows.extend(best.reversed())
+    found.extend(best)
+  }
+
+  found.difference(Set.of(staying)).keys()
+}
+
+// Unless the step `is_free` already, the row has to join it to a node that is.
+fn Draft.best_exit(edit self, graph: UsageGraph, row: RowId, is_free: Bool) -> Exit? {
+  if graph.edges_of_row[row].size > few_edges { @asks[row] += 1 }
+  savings = @layout.savings(graph, row)
+  var nodes = savings.by_node.keys() + [@original[row]]
+  for node in @with_room {
+    nodes.push(node)
+    if is_free or @is_free[node] { break }
+  }
+
+  nodes.retain(node => @layout.room[node] > 0 and (is_free or @is_free[node]))
+  exits = nodes.map(to => Exit { row, to, gain: savings.gain(to), cost: @cost(row, to) })
+  exits.max_by(exit => (exit.gain, -exit.cost))
+}
