@@ -77,3 +77,44 @@ pub fn Layout.savings(self, graph: UsageGraph, row: RowId) -> Savings {
 fn Share.others(self, home: NodeId) -> Int {
   if @node == home { @rows - 1 } else { @rows }
 }
+
+// By how many the crossings fall if all these rows go to one node. It lists `also`, and every node
+// where they'd gain more than on an empty one.
+pub fn Layout.joint_gains(
+  self,
+  graph: UsageGraph,
+  rows: [RowId],
+  also: NodeId,
+) -> Map<NodeId, Int> {
+  var uses = List<(Size, NodeId)>()
+  for row in rows {
+    for edge in graph.edges_of_row[row] { uses.push((edge, @placement[row])) }
+  }
+
+  uses.sort_by_int(use => use.0)
+  var gains = Map.of_pairs([(also, 0)]), anywhere = 0
+  for moving in uses.chunks_by(use => use.0) {
+    edge = moving[0].0
+    weight = graph.edges[edge].weight
+    var most_before = 0, most_after = Int(moving.size)
+    for share in @shares[edge] {
+      most_before = max(most_before, share.rows)
+      most_after = max(most_after, share.without(moving))
+    }
+
+    anywhere += weight * (most_after - most_before)
+    for share in @shares[edge] {
+      joined = share.without(moving) + moving.size
+      if joined >= most_after {
+        gains.get_or_insert(share.node, 0) += weight * (joined - most_after)
+      }
+    }
+  }
+
+  for _, edit gain in gains { gain += anywhere }
+  gains
+}
+
+fn Share.without(self, moving: [(Size, NodeId)]) -> Int {
+  @rows - moving.count(use => use.1 == @node)
+}

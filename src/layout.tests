@@ -16,3 +16,18 @@ test "a move changes the crossings by exactly the gain that was predicted" (seed
     expect layout.room[to] == sample.capacities[to] - layout.placement.count(node => node == to)
   }
 }
+
+test "rows that go to one node change the crossings by exactly their joint gain" (seed: u32) {
+  var rng = random.new(seed)
+  sample = samples.random_workload(edit rng, nodes: 4, rows: 7, transactions: 10)
+  graph = UsageGraph.of(sample)
+  (rows, also) = (sample.transactions[0].rows, rng.below(4))
+  gains = Layout(graph, sample.placement, sample.capacities).joint_gains(graph, rows, also)
+  before = crossings.total(sample.transactions, sample.placement)
+  expect gains.has(also)
+  for to, gain in gains {
+    var moved = copy sample.placement
+    for row in rows { moved[row] = to }
+    expect crossings.total(sample.transactions, moved) == before - gain
+  }
+}

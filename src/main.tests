@@ -941,3 +941,31 @@ test "the line on extra room is for the same limit on moves" with scenarios {
     expect run_command("{command} 1", input: two_trades) == CommandResult { stdout: no_plan }
   })
 }
+
+// The best two moves are a trade between east and west, which is jammed without cy's move to north.
+test "a limit can jam a plan that wasn't, and then both lines appear" with scenarios {
+  with_tool(() => {
+    input = """
+      node east 3
+      node west 2
+      node north 2
+      row ann east 0
+      row bo east 0
+      row cy east 0
+      row amy west 0
+      row bea west 0
+      row cal north 0
+      txn read ann; read amy
+      txn read ann; read amy
+      txn read bo; read bea
+      txn read bo; read bea
+      txn read cy; read cal
+      """
+    expect run_command("plan - --extra-room 0 --max-moves 2", input).stdout.starts_with("""
+      Crossings: 5 before, 2 after
+      Crossings with one row of extra room: 1
+      Crossings with no limit on moves: 0
+      Plan: 2 moves
+      """)
+  })
+}

@@ -122,3 +122,50 @@ test "a row whose trade is jammed goes to its second choice, which has room" {
   expect unjammed_versions(sample, UsageGraph.of(sample), [0, 1, 0, 2])
     == [[0, 0, 1, 2], [0, 0, 2, 2]]
 }
+
+fn crossings_left(sample: Workload, choice: Choice) -> Int {
+  crossings.total(sample.transactions, choice.accepted?.placement else sample.placement)
+}
+
+test "a limit only changes a plan that's over it, and says what it cost" (seed: u32) {
+  var rng = random.new(seed)
+  for _ in 0..5 {
+    sample = if rng.below(2) == 0 {
+      samples.small_workload(edit rng)
+    } else {
+      samples.crowded_workload(edit rng)
+    }
+
+    (extra_room, max_moves) = (rng.below(2), rng.below(6))
+    limited = make_plan(sample, extra_room, max_moves)
+    placement = limited.accepted?.placement else sample.placement
+    expect samples.moves_to(sample, placement).size <= max_moves
+
+    whole = make_plan(sample, extra_room)
+    if (whole.accepted?.moves.size else 0) <= max_moves {
+      expect limited.accepted == whole.accepted
+    }
+
+    left = crossings_left(sample, limited)
+    unlimited = crossings_left(sample, whole)
+    with_room = crossings_left(sample, make_plan(sample, extra_room: 1, max_moves))
+    expect limited.crossings_unlimited == if unlimited < left { unlimited } else { none }
+    expect limited.crossings_with_room == if with_room < left { with_room } else { none }
+  }
+}
+
+test "if a plan is cut to one move, no other move would save more" (seed: u32) {
+  var rng = random.new(seed)
+  sample = samples.small_workload(edit rng)
+  if (make_plan(sample).accepted?.moves.size else 0) <= 1 { return }
+
+  left = crossings_left(sample, make_plan(sample, max_moves: 1))
+  for node, capacity in sample.capacities {
+    if sample.placement.count(each => each == node) == capacity { continue }
+    for row in 0..sample.placement.size {
+      var moved = copy sample.placement
+      moved[row] = node
+      expect left <= crossings.total(sample.transactions, moved)
+    }
+  }
+}

@@ -1,0 +1,88 @@
+// Spends the moves that a limit leaves on the steps that save the most crossings for each move.
+import ./draft { Draft }
+import ./plan { MaxMoves }
+import ./transaction { RowId }
+import ./usage { UsageGraph }
+import ./workload { NodeId }
+
+// A group is offered this many of its best nodes that have room, and as many that haven't.
+const nodes_to_try = 3
+
+// A step may be taken out of turn if it has this much of the rate that it was queued with. That
+// limits how often it's tried.
+const near_enough = 0.95
+
+// Sending one of the groups to a node. `rate` is the gain for each move.
+pub data Offer { group: Size, to: NodeId, gain: Int, rate: F64 }
+
+fn rate_of(gain: Int, cost: Int) -> F64 {
+  if cost > 0 { F64(gain) / F64(cost) } else { F64.infinity() }
+}
+
+// An offer's rate leaves out the rows that would make room. If they'd raise it, they have better
+// offers of their own.
+pub fn offers(
+  draft: Draft,
+  graph: UsageGraph,
+  groups: [List<RowId>],
+  max_cost: Int,
+  min_gain: Int,
+) -> List<Offer> {
+  room = draft.layout.room
+  roomiest = room.find_max_by(free => free) else return []
+  var found = List<Offer>()
+  for group, rows in groups {
+    var held = Map<NodeId, Int>()
+    for row in rows { held.increment(draft.layout.placement[row]) }
+
+    var fitting = List<Offer>(), crowding = List<Offer>()
+    for to, gain in draft.layout.joint_gains(graph, rows, also: roomiest) {
+      incoming = rows.size - (held.get(to) else 0)
+      cost = incoming + max(incoming - room[to], 0)
+      if gain < min_gain or incoming == 0 or cost > max_cost { continue }
+
+      edit rivals = if incoming <= room[to] { fitting } else { crowding }
+      rivals.push(Offer { group, to, gain, rate: rate_of(gain, incoming) })
+    }
+
+    found.extend(fitting.sorted_by(offer => -offer.rate).first_items(nodes_to_try))
+    found.extend(crowding.sorted_by(offer => -offer.rate).first_items(nodes_to_try))
+  }
+
+  found
+}
+
+fn is_better(a: Offer, b: Offer) -> Bool {
+  a.rate > b.rate or (a.rate == b.rate and a.gain > b.gain)
+}
+
+// Goes through the offers once, best first. Returns whether it took any.
+pub fn on_best_offers(
+  edit draft: Draft,
+  graph: UsageGraph,
+  groups: [List<RowId>],
+  max_moves: MaxMoves,
+) -> Bool {
+  var queue = Heap.of(offers(draft, graph, groups, max_moves - draft.moved, min_gain: 1), is_better)
+  var has_gained = false
+  while draft.moved < max_moves and queue.pop(is_better) is some(offer) {
+    step = draft.gather(graph, groups[offer.group], offer.to) else continue
+    if step.gain <= 0 or draft.moved > max_moves {
+      draft.undo(graph, step)
+      continue
+    }
+
+    actual = Offer { ..offer, gain: step.gain, rate: rate_of(step.gain, step.cost) }
+    if actual.rate < near_enough * offer.rate
+        and queue.peek() is some(next)
+        and is_better(next, actual) {
+      draft.undo(graph, step)
+      queue.push(actual, is_better)
+    } else {
+      draft.keep(step)
+      has_gained = true
+    }
+  }
+
+  has_gained
+}
