@@ -1,6 +1,7 @@
 // Searches for the placement that saves the most crossings within a number of moves.
 import parallel
 import ./draft { Draft }
+import ./groups
 import ./layout { Layout }
 import ./plan { MaxMoves }
 import ./room { ExtraRoom }
@@ -30,8 +31,8 @@ pub fn proposals(
   extra_room: ExtraRoom?,
   max_moves: MaxMoves,
 ) -> List<Placement> {
-  groups: List<List<RowId>> = List.filled_by(workload.placement.size, row => [row])
-  search = Search { workload, graph, groups, extra_room, max_moves }
+  found = groups.find(graph, workload.placement, starts, max_moves)
+  search = Search { workload, graph, groups: found, extra_room, max_moves }
   parallel.map(
     starts + [workload.placement],
     start => search.completed(Layout(graph, start, workload.capacities)),

@@ -13,7 +13,7 @@ const nodes_to_try = 3
 const near_enough = 0.95
 
 // Sending one of the groups to a node. `rate` is the gain for each move.
-pub data Offer { group: Size, to: NodeId, gain: Int, rate: F64 }
+pub data Offer { group: Size, to: NodeId, gain: Int, cost: Int, rate: F64 }
 
 fn rate_of(gain: Int, cost: Int) -> F64 {
   if cost > 0 { F64(gain) / F64(cost) } else { F64.infinity() }
@@ -42,7 +42,7 @@ pub fn offers(
       if gain < min_gain or incoming == 0 or cost > max_cost { continue }
 
       edit rivals = if incoming <= room[to] { fitting } else { crowding }
-      rivals.push(Offer { group, to, gain, rate: rate_of(gain, incoming) })
+      rivals.push(Offer { group, to, gain, cost, rate: rate_of(gain, incoming) })
     }
 
     found.extend(fitting.sorted_by(offer => -offer.rate).first_items(nodes_to_try))
@@ -66,13 +66,21 @@ pub fn on_best_offers(
   var queue = Heap.of(offers(draft, graph, groups, max_moves - draft.moved, min_gain: 1), is_better)
   var has_gained = false
   while draft.moved < max_moves and queue.pop(is_better) is some(offer) {
+    if offer.cost > max_moves - draft.moved { continue }
+
     step = draft.gather(graph, groups[offer.group], offer.to) else continue
     if step.gain <= 0 or draft.moved > max_moves {
       draft.undo(graph, step)
       continue
     }
 
-    actual = Offer { ..offer, gain: step.gain, rate: rate_of(step.gain, step.cost) }
+    actual = Offer {
+      ..offer,
+      gain: step.gain,
+      cost: step.cost,
+      rate: rate_of(step.gain, step.cost),
+    }
+
     if actual.rate < near_enough * offer.rate
         and queue.peek() is some(next)
         and is_better(next, actual) {
