@@ -1,14 +1,12 @@
 import random
-import ./crossings
 import ./plain_jams
 import ./plain_waste
 import ./samples { reading }
 import ./workload { NodeId }
 
 // With no whole plan to cut down, the search has to find every move for itself.
-fn found_unaided(sample: Workload, max_moves: MaxMoves) -> Placement? {
-  found = proposals(sample, UsageGraph.of(sample), [], none, max_moves)
-  found.min_by(placement => crossings.total(sample.transactions, placement))
+fn found_unaided(sample: Workload, max_moves: MaxMoves) -> Placement {
+  propose(sample, UsageGraph.of(sample), [], none, max_moves)
 }
 
 // There are two tight chains on two nodes, and one transaction joins their ends.
@@ -44,15 +42,59 @@ test "every proposal fits the nodes and the limit, and has no wasted or jammed m
 
     (start, extra_room, max_moves) =
       (samples.random_placement(edit rng, sample), rng.below(2), rng.below(8))
-    for proposed in proposals(sample, UsageGraph.of(sample), [start], extra_room, max_moves) {
-      expect samples.moves_to(sample, proposed).size <= max_moves
-      for node, capacity in sample.capacities {
-        expect proposed.count(each => each == node) <= capacity
-      }
+    proposed = propose(sample, UsageGraph.of(sample), [start], extra_room, max_moves)
+    expect samples.moves_to(sample, proposed).size <= max_moves
+    for node, capacity in sample.capacities {
+      expect proposed.count(each => each == node) <= capacity
+    }
 
-      expect plain_waste.needless_moves(sample, proposed) == []
-      expect plain_waste.relays(sample, proposed) == []
-      expect extra_room > 0 or plain_jams.jammed_rows(sample, proposed) == []
+    expect plain_waste.needless_moves(sample, proposed) == []
+    expect plain_waste.relays(sample, proposed) == []
+    expect extra_room > 0 or plain_jams.jammed_rows(sample, proposed) == []
+  }
+}
+
+// Row 1 saves three crossings by joining row 0, and each of the pairs after it saves five.
+test "the move with the best rate gives way to pairs that save more in all" {
+  var sample = Workload { capacities: [6, 1, 2, 2], placement: [0, 1, 2, 2, 3, 3] }
+  sample.transactions.grow_by(3, reading([0, 1]))
+  for first in [2, 4] {
+    sample.transactions.grow_by(9, reading([first, first + 1]))
+    sample.transactions.grow_by(5, reading([0, first]))
+  }
+
+  expect found_unaided(sample, max_moves: 2) == [0, 1, 0, 0, 3, 3]
+  expect found_unaided(sample, max_moves: 4) == [0, 1, 0, 0, 0, 0]
+}
+
+// Tries every way to move up to `moves` of the rows from `first` on.
+fn fewest_crossings(sample: Workload, placement: Placement, first: RowId, moves: Int) -> Int {
+  loads = plan.rows_per_node(placement, sample.capacities.size)
+  fits = placement.all(node => loads[node] <= sample.capacities[node])
+  var fewest = if fits { crossings.total(sample.transactions, placement) } else { Int.max_value() }
+  if moves == 0 { return fewest }
+
+  for row in first..placement.size {
+    for node in 0..loads.size {
+      if node == placement[row] { continue }
+
+      var moved = copy placement
+      moved[row] = node
+      fewest = min(fewest, fewest_crossings(sample, moved, row + 1, moves - 1))
     }
   }
+
+  fewest
+}
+
+test "on small workloads, it nearly always saves as much as any moves could" {
+  var rng = random.new(1), misses = 0
+  for _ in 0..200 {
+    sample = samples.random_workload(edit rng, nodes: 3, rows: 8, transactions: 12)
+    max_moves = rng.between(2, 3)
+    left = crossings.total(sample.transactions, found_unaided(sample, max_moves))
+    if left != fewest_crossings(sample, sample.placement, 0, max_moves) { misses += 1 }
+  }
+
+  expect misses <= 4
 }

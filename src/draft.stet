@@ -8,7 +8,7 @@ import ./usage { UsageGraph }
 import ./workload { NodeId, Placement }
 
 // How many of a full node's rows are asked each time that one of them has to leave.
-const rows_to_ask = 8
+const rows_to_ask = 4
 
 // Asking a row visits all its edges, so one with more than `few_edges` is only asked so often.
 const few_edges = 64

@@ -89,7 +89,7 @@ pub fn make_plan(
   var with_room: Plan? = usual
   if max_moves is some(most) and usual.moves.size > most {
     with_room =
-      best_plan(workload, budget.proposals(workload, graph, proposals, none, most), none, most)
+      best_plan(workload, [budget.propose(workload, graph, proposals, none, most)], none, most)
   }
 
   if extra_room != 0 { return Choice.of(with_room, with_room, whole: usual) }
@@ -104,8 +104,8 @@ pub fn make_plan(
     var accepted = with_room
     if with_room is some(limited) and has_jam(workload, limited) {
       tight =
-        budget.proposals(workload, graph, [limited.placement, too_long.placement], extra_room, most)
-      accepted = best_plan(workload, tight, extra_room, most)
+        budget.propose(workload, graph, [limited.placement, too_long.placement], extra_room, most)
+      accepted = best_plan(workload, [tight], extra_room, most)
     }
 
     return Choice.of(accepted, with_room, whole)

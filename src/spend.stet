@@ -1,4 +1,6 @@
 // Spends the moves that a limit leaves on the steps that save the most crossings for each move.
+import parallel
+import ./crossings
 import ./draft { Draft }
 import ./plan { MaxMoves }
 import ./transaction { RowId }
@@ -26,30 +28,32 @@ pub fn offers(
   graph: UsageGraph,
   groups: [List<RowId>],
   max_cost: Int,
-  min_gain: Int,
 ) -> List<Offer> {
   room = draft.layout.room
   roomiest = room.find_max_by(free => free) else return []
-  var found = List<Offer>()
-  for group, rows in groups {
-    var held = Map<NodeId, Int>()
-    for row in rows { held.increment(draft.layout.placement[row]) }
+  by_group: List<List<Offer>> = parallel.filled_by(groups.size, group => {
+    rows = groups[group]
+    if crossings.best_site(rows, draft.layout.placement).crossings > max_cost { return [] }
 
+    held = crossings.rows_by_node(rows, draft.layout.placement)
     var fitting = List<Offer>(), crowding = List<Offer>()
     for to, gain in draft.layout.joint_gains(graph, rows, also: roomiest) {
       incoming = rows.size - (held.get(to) else 0)
       cost = incoming + max(incoming - room[to], 0)
-      if gain < min_gain or incoming == 0 or cost > max_cost { continue }
+      if incoming == 0 or cost > max_cost { continue }
 
       edit rivals = if incoming <= room[to] { fitting } else { crowding }
       rivals.push(Offer { group, to, gain, cost, rate: rate_of(gain, incoming) })
     }
 
-    found.extend(fitting.sorted_by(offer => -offer.rate).first_items(nodes_to_try))
-    found.extend(crowding.sorted_by(offer => -offer.rate).first_items(nodes_to_try))
-  }
+    best_few(fitting) + best_few(crowding)
+  })
 
-  found
+  by_group.join([])
+}
+
+fn best_few(rivals: [Offer]) -> List<Offer> {
+  rivals.sorted_by(offer => -offer.rate).first_items(nodes_to_try)
 }
 
 fn is_better(a: Offer, b: Offer) -> Bool {
@@ -63,8 +67,8 @@ pub fn on_best_offers(
   groups: [List<RowId>],
   max_moves: MaxMoves,
 ) -> Bool {
-  var queue = Heap.of(offers(draft, graph, groups, max_moves - draft.moved, min_gain: 1), is_better)
-  var has_gained = false
+  gainful = offers(draft, graph, groups, max_moves - draft.moved).filter(offer => offer.gain > 0)
+  var queue = Heap.of(gainful, is_better), has_gained = false
   while draft.moved < max_moves and queue.pop(is_better) is some(offer) {
     if offer.cost > max_moves - draft.moved { continue }
 
