@@ -13,3 +13,7 @@ BEGIN {
 
 timeout 60 "$PROGRAM" plan workload > report || { echo "popular rows: no plan in 60 s"; exit 1; }
 awk 'NR == 1 { exit !($4 * 2 < $2) }' report || { echo "popular rows: $(head -1 report)"; exit 1; }
+
+# Just cutting the whole plan down to 1,000 moves would only save about a tenth of the crossings.
+timeout 60 "$PROGRAM" plan workload --max-moves 1000 > report || { echo "limited: too slow"; exit 1; }
+awk 'NR == 1 { exit !($4 * 4 < $2 * 3) }' report || { echo "limited: $(head -1 report)"; exit 1; }

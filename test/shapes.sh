@@ -1,13 +1,15 @@
 #!/bin/sh
 # Checks that no shape of workload makes planning slow. Each of these takes a few seconds at most,
-# and would take minutes if the work grew with the square of its size.
+# and would take minutes if the work grew with the square of its size. Any arguments are
+# passed to `plan`.
 set -eu
 
+options=$*
 rows=90000
 failed=0
 
 plan_in_time() {
-  timeout 30 "$PROGRAM" plan workload > report || { echo "no answer in 30 s: $1"; failed=1; }
+  timeout 30 "$PROGRAM" plan workload $options > report || { echo "no answer in 30 s: $1"; failed=1; }
 }
 
 # Each transaction has `width` rows. `choice` says how those after its first are picked.

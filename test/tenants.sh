@@ -1,6 +1,7 @@
 #!/bin/sh
 # Checks that a plan leaves at most a quarter more crossings than keeping each tenant whole does,
-# and that moving pays while it's under way, even with no extra room.
+# that moving pays while it's under way, even with no extra room, and that a limit on moves buys at
+# least its share of the gain.
 set -eu
 
 failed=0
@@ -84,6 +85,22 @@ check_moving() {
   }
 }
 
+check_share() {
+  limit=$1
+  shift
+  "$PROGRAM" plan workload "$@" > whole
+  timeout 30 "$PROGRAM" plan workload --max-moves $limit "$@" > report && awk -v limit=$limit '
+    FNR == 1 { saved[FILENAME] = $2 - $4 }
+    $3 == "->" { moves[FILENAME]++ }
+    END {
+      exit moves["report"] > limit || saved["report"] * moves["whole"] < limit * saved["whole"]
+    }' whole report || {
+    echo "$limit moves were slow, too many or saved too little: nodes of $capacity, seed $seed, $*"
+    grep -h '^Crossings\|^Plan' whole report
+    failed=1
+  }
+}
+
 seed=0
 for draw in 1 2 3; do check_all 8 64 100; done
 check_all 4 12 500
@@ -98,5 +115,15 @@ for order in tenant random; do
     check_moving --pace 50 --loss 10 --repeats 10 --lag 10 --restarts 100
   done
 done
+
+for order in tenant random; do
+  for capacity in 960 801; do
+    seed=$((seed + 1))
+    generate > /dev/null
+    check_share 100
+    check_share 1000
+  done
+done
+check_share 100 --extra-room 0
 
 exit $failed
