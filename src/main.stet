@@ -71,7 +71,27 @@ fn print(text: Str) {
   }
 }
 
+spec fn Command.max_moves(self) -> MaxMoves? {
+  match self {
+    :plan(_, options) => options.max_moves
+    :run(_, options) => options.max_moves
+  }
+}
+
 fn execute(command: Command) {
+  // Both the plan that's printed and the one that's run are within the command's limit on moves.
+  claim before report.plan_text(observed, choice) {
+    if choice.accepted is some(chosen) {
+      plan.is_within_moves(observed.placement, chosen.placement, command.max_moves())
+    }
+  }
+
+  claim before experiment.conduct(observed, accepted, _) {
+    if accepted is some(chosen) {
+      plan.is_within_moves(observed.placement, chosen.placement, command.max_moves())
+    }
+  }
+
   // The report says "Checked", so it's only written for runs that ended rightly.
   claim before report.experiment_text(observed, outcome, extra_room, _) {
     last planner.make_plan(planned, planned_room, _) returned choice
