@@ -148,9 +148,13 @@ test "a limit only changes a plan that's over it, and says what it cost" (seed: 
 
     left = crossings_left(sample, limited)
     unlimited = crossings_left(sample, whole)
-    with_room = crossings_left(sample, make_plan(sample, extra_room: 1, max_moves))
+    usual = make_plan(sample, extra_room: 1, max_moves)
+    with_room = crossings_left(sample, usual)
     expect limited.crossings_unlimited == if unlimited < left { unlimited } else { none }
     expect limited.crossings_with_room == if with_room < left { with_room } else { none }
+
+    roomy = [usual, make_plan(sample)].filter_map(choice => choice.accepted?.placement)
+    if roomy.all(each => plain_jams.jammed_rows(sample, each) == []) { expect limited == usual }
   }
 }
 
