@@ -88,3 +88,86 @@ The rules allow each of these, but they could hurt a user.
 
 Of the other gaps that README.md and NOTES.md name, tenants of mixed sizes and transactions of 40 rows
 did no harm in three draws each. The owner has already accepted that nodes don't back off.
+
+## 2027-01-08, at 0d8004d
+This review looked at `run`, and at planning without `--max-moves`. It found three more bugs, which
+are numbered on from those above. The code hasn't changed since those were found. I saw no lost row,
+wrong value, panic, run that didn't finish, or node over its limit.
+
+Tried:
+- 8,000 random runs on up to 25 nodes, with up to 90% loss, 99% repeats and lag, 3,000 restarts, and
+  the largest pace, clients, seed and values. A separate model checked each line of `--history`, the
+  order with one client, and its exact latencies with no faults. It held the delay, the pace, the
+  extra room and the pulls put off to bounds, but didn't work them out exactly.
+- Large runs: 1,000 nodes, one free place in the cluster, 200,000 rows, a hot row with 500 clients,
+  scans among transfers, and restarts that never stop. Each took under 25 seconds. `--loss 99` took
+  156 seconds on 50,000 transactions, and ended rightly.
+- 250 workloads of tenants: seven patterns of use within a tenant, busy and quiet tenants, tenants of
+  4 to 800 rows, nodes of unequal sizes, and tenants that start nearly whole.
+- Invisible characters and keywords in names, odd ways to write a number, the same content twice, a
+  slow pipe, and one seed on one core and on four.
+
+### Bug 4: tenants are left split if they have smaller groups inside them
+There are 64 tenants of 100 rows, on 8 nodes of 960. Of the transactions, 75% stay within a group of
+ten rows, such as a customer's, 20% more stay within the tenant, and 5% go anywhere.
+
+    tenants() {  # seed, capacity, transactions, and 1 to start with the tenants whole
+      awk -v x=$1 -v capacity=$2 -v count=$3 -v whole=${4:-0} '
+      function below(n) { x = x * 16807 % 2147483647; return x % n }
+      BEGIN {
+        for (n = 0; n < 8; n++) print "node n" n, capacity
+        for (r = 0; r < 6400; r++) print "row r" r, "n" (whole ? int(r / 800) : r % 8), 0
+        for (i = 0; i < count; i++) {
+          a = below(6400); k = below(20)
+          size = k == 0 ? 6400 : k < 5 ? 100 : 10
+          print "txn read r" a "; read r" a - a % size + below(size)
+        }
+      }'
+    }
+    tenants 1 960 50000 1 | tmp/main plan - | head -1
+    tenants 1 960 50000 | tmp/main plan - | head -1
+
+- **Right:** at most 2,696 crossings after. Whole tenants leave 2,157, as the first command shows.
+  NOTES.md allows a quarter more "where transactions mostly stay within tenants of one size, and whole
+  tenants fit the nodes".
+- **Got:** `Crossings: 43180 before, 5247 after`. Seeds 1 to 5, on nodes of 800, 840 and 960, all leave
+  2.4 to 2.7 times what whole tenants do. Planning again doesn't mend it: on nodes of 840 it goes from
+  5,630 to 5,447, and then to `No plan`. With 200,000 transactions the plan is good. Tenants whose rows
+  are used as a chain or a tree broke the rule too, by less, in 5 of 24 cases.
+
+### Bug 5: `plan` takes minutes on a few dozen scans, with no option
+This is like bug 3, with 50 scans and a fifth of each node free, in 27 MB. It needs no `--max-moves`.
+
+    awk 'BEGIN {
+      for (n = 0; n < 1000; n++) print "node n" n, 50
+      for (r = 0; r < 40000; r++) print "row r" r, "n" r % 1000, 0
+      for (r = 0; r < 40000; r += 2) print "txn read r" r "; read r" r + 1
+      for (s = 0; s < 50; s++) {
+        printf "txn read r%d", s
+        for (r = s + 1; r < 40000; r++) printf "; read r%d", r
+        print ""
+      }
+    }' | tmp/main plan -
+
+- **Right:** an answer in seconds. README.md says that planning takes seconds on large workloads of
+  many shapes, and its warning about wide transactions is only for `run`. On the same nodes and rows,
+  a million random pairs, in 29 MB, take 29 seconds.
+- **Got:** a good plan after 250 seconds on 4 idle cores. It takes 140 on full nodes of 40, and 54 on
+  10 full nodes of 4,000. With 20 scans it takes 55.
+
+### Bug 6: moving doesn't always pay when each node has a little room
+This is the least of them, and it may be README.md that's wrong. It uses `tenants` from bug 4.
+
+    tenants 1 801 5000 | tmp/main run - --clients 32 --extra-room 0
+
+- **Right:** a `moving` run that's faster than `before`. README.md says, with no condition, "Moving
+  still pays while it's under way if each node has a little room". The ticket for `--extra-room` only
+  asked that of 50,000 transactions, and there it holds.
+- **Got:** 3.73 ms before and 4.56 ms moving, against 3.46 ms moving without `--extra-room`. With 40
+  free places on each node (`tenants 1 840 5000`), it's still 3.79 ms.
+
+### For the owner to decide
+4. **Should a comment be able to hide transactions with no warning?** A lone CR doesn't end a line, so
+   `tr '\n' '\r' < examples/households.txt | tmp/main run -` reads the whole file as one comment. It
+   runs nothing, says "Checked", and exits with 0. A `#` inside a word starts a comment too, so
+   `txn read a#1; set b 5` only reads a, if there's a row of that name.
