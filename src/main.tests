@@ -969,3 +969,81 @@ test "a limit can jam a plan that wasn't, and then both lines appear" with scena
       """)
   })
 }
+
+// The usual plan has ann and cy trade places, which is jammed.
+const full_and_new = """
+  node east 1
+  node west 2
+  node new 1
+  row ann east 0
+  row bo west 0
+  row cy west 0
+  txn read ann; read bo
+  """
+
+test "with no extra room, a row makes room by going to an empty node" with scenarios {
+  with_tool(() => {
+    stdout = """
+      Crossings: 1 before, 0 after
+      Plan: 2 moves
+        ann: east -> west
+        cy: west -> new
+
+      Node  Capacity  Rows before  Rows after
+      east         1            1           0
+      west         2            2           2
+      new          1            0           1
+
+      """
+    expect run_command("plan - --extra-room 0", input: full_and_new) == CommandResult { stdout }
+  })
+}
+
+test "a row that goes to the empty node counts against a limit on moves" with scenarios {
+  with_tool(() => {
+    stdout = """
+      Crossings: 1 before, 1 after
+      Crossings with no limit on moves: 0
+      No plan: none was found that fits and has fewer crossings.
+
+      """
+    expect run_command("plan - --extra-room 0 --max-moves 1", input: full_and_new)
+      == CommandResult { stdout }
+  })
+}
+
+test "one free place on an empty node lets full nodes make all their trades" with scenarios {
+  with_tool(() => {
+    input = """
+      node east 4
+      node west 3
+      node new 1
+      row ann east 0
+      row bo east 0
+      row cy east 0
+      row di west 0
+      row ed east 0
+      row flo west 0
+      row gus west 0
+      txn read ann; read di
+      txn read bo; read flo
+      txn read bo; read di
+      txn read cy; read gus
+      """
+    stdout = """
+      Crossings: 4 before, 0 after
+      Plan: 4 moves
+        cy: east -> west
+        di: west -> east
+        ed: east -> new
+        flo: west -> east
+
+      Node  Capacity  Rows before  Rows after
+      east         4            4           4
+      west         3            3           2
+      new          1            0           1
+
+      """
+    expect run_command("plan - --extra-room 0", input) == CommandResult { stdout }
+  })
+}
