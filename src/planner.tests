@@ -173,3 +173,31 @@ test "if a plan is cut to one move, no other move would save more" (seed: u32) {
     }
   }
 }
+
+test "no extra room costs no more than sending one of the usual plan's rows elsewhere" (seed: u32) {
+  var rng = random.new(seed)
+  for _ in 0..5 {
+    var sample = samples.crowded_workload(edit rng)
+    sample.node_names.push("new")
+    sample.capacities.push(rng.below(3))
+    max_moves: MaxMoves? = if rng.below(2) == 0 { none } else { rng.between(2, 5) }
+
+    // A whole plan that's within the limit has to be the plan, even if a limited one is better.
+    whole_moves = make_plan(sample, extra_room: 0).accepted?.moves.size else 0
+    if max_moves is some(most) and whole_moves <= most { continue }
+
+    usual = make_plan(sample, none, max_moves).accepted else continue
+    if plain_jams.jammed_rows(sample, usual.placement) == [] { continue }
+
+    left = crossings_left(sample, make_plan(sample, extra_room: 0, max_moves))
+    for move in usual.moves {
+      for node in 0..sample.capacities.size {
+        var changed = copy usual.placement
+        changed[move.row] = node
+        if plan.accept(sample, changed, extra_room: 0) is some(rival) {
+          expect left <= rival.crossings_after
+        }
+      }
+    }
+  }
+}
