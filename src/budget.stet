@@ -10,6 +10,7 @@ import ./spend { Offer }
 import ./tidy
 import ./transaction { RowId }
 import ./trim
+import ./unjam
 import ./usage { UsageGraph }
 import ./workload { Placement, Workload }
 
@@ -93,17 +94,24 @@ fn Search.forced(self, take draft: Draft, offer: Offer) -> Candidate? {
 // Cuts the layout down to the limit, and spends any moves that are then left.
 fn Search.completed(self, take layout: Layout, favored: Set<RowId> = Set()) -> Candidate {
   trim.to_limit(edit layout, @graph, @workload.placement, @max_moves, favored)
-  var placement = @tidied(layout)
+  var best = @candidate(@tidied(layout))
   for _ in 0..max_rounds {
-    var draft = @draft_of(placement)
+    var draft = @draft_of(best.placement)
     if draft.moved == @max_moves
         or not spend.on_best_offers(edit draft, @graph, @groups, @max_moves) {
       break
     }
 
-    placement = @tidied(draft.layout)
+    // The new moves can make a detour needless, and mending that jam may cost more than they gain.
+    spent = @candidate(@tidied(draft.layout))
+    if best.rank() < spent.rank() { break }
+    best = spent
   }
 
+  best
+}
+
+fn Search.candidate(self, placement: Placement) -> Candidate {
   Candidate {
     placement,
     crossings: crossings.total(@workload.transactions, placement),
@@ -118,5 +126,5 @@ fn Search.draft_of(self, placement: Placement) -> Draft {
 fn Search.tidied(self, take layout: Layout) -> Placement {
   tidy.remove_waste(edit layout, @graph, @workload.placement)
   if @extra_room != 0 { return layout.placement }
-  tidy.without_jams(@workload, @graph, layout.placement)
+  unjam.by_detours(@workload, @graph, @groups, layout)
 }

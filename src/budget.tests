@@ -98,3 +98,26 @@ test "on small workloads, it nearly always saves as much as any moves could" {
 
   expect misses <= 4
 }
+
+// Rows 4 and 8 trade, until row 4 makes a detour. The best third move would lose more than it
+// gains.
+test "moves that are left over aren't spent on undoing a detour" {
+  used: List<List<RowId>> = [
+    [0, 2, 8],
+    [2, 5, 6, 8],
+    [3, 8],
+    [3, 5, 7, 8],
+    [4, 7],
+    [0, 1, 3],
+    [1, 3, 7],
+    [2, 8],
+  ]
+  sample = Workload {
+    capacities: [4, 5, 1],
+    placement: [1, 0, 1, 1, 1, 0, 1, 0, 0],
+    transactions: used.map(rows => reading(rows)),
+  }
+
+  proposed = propose(sample, UsageGraph.of(sample), [[1, 0, 1, 1, 0, 0, 1, 0, 1]], 0, max_moves: 3)
+  expect crossings.total(sample.transactions, proposed) == 6
+}

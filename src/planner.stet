@@ -4,12 +4,14 @@ import ./budget
 import ./clusters
 import ./communities
 import ./crossings { exact_crossings }
+import ./groups
 import ./jams
 import ./layout { Layout }
 import ./plan { MaxMoves, Plan }
 import ./room { ExtraRoom }
 import ./tidy
 import ./transaction { RowId }
+import ./unjam
 import ./usage { UsageGraph }
 import ./waste
 import ./workload { NodeId, Placement, Workload }
@@ -97,7 +99,8 @@ pub fn make_plan(
   var whole: Plan? = usual
   if has_jam(workload, usual) {
     unjammed = parallel.map(proposals, proposed => unjammed_versions(workload, graph, proposed))
-    whole = best_plan(workload, unjammed.join([]), extra_room)
+    whole =
+      best_plan(workload, unjammed.join([]) + detoured(workload, graph, proposals), extra_room)
   }
 
   if max_moves is some(most) and whole is some(too_long) and too_long.moves.size > most {
@@ -137,6 +140,18 @@ fn unjammed_versions(
 ) -> List<Placement> {
   kept = tidy.without_jams(workload, graph, proposed)
   [kept, tidy.without_jams(workload, graph, refined(workload, graph, kept, trades: 0))]
+}
+
+// The proposals with their jammed groups joined to a node that has room, where that pays.
+fn detoured(workload: Workload, graph: UsageGraph, proposals: [Placement]) -> List<Placement> {
+  parallel.map(proposals, proposed => {
+    layout = Layout(graph, proposed, workload.capacities)
+    most_room = layout.room.max() else panic("a jam has nodes")
+    if most_room == 0 { return workload.placement }
+
+    found = groups.find(graph, workload.placement, [proposed], limit: most_room)
+    unjam.by_detours(workload, graph, found, layout)
+  })
 }
 
 // Improves a placement that fits, until a pass over the rows gains nothing or the passes run out.
