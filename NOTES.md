@@ -53,8 +53,9 @@ None.
   transactions that will abort, since they lock their rows too.
 - Where transactions mostly stay within tenants of one size, and whole tenants fit the nodes, a plan
   should leave at most a quarter more crossings than whole tenants do, for any names and order of the
-  rows. Tenants of mixed sizes on nodes with no spare room can leave more, since one may be split.
-  Transactions of more than 32 rows aren't used to tell tenants apart.
+  rows, and even with smaller groups inside the tenants. Tenants of mixed sizes on nodes with no spare
+  room can leave more, since one may be split. Transactions of more than 32 rows aren't used to tell
+  tenants apart.
 - A workload whose rows don't fit their nodes at the start is refused.
 - A name is one word, with no `#`, `;` or control character. Rows and nodes may share a name.
 - Clients take transactions in the file's order, and each waits for its answer before it takes

@@ -8,7 +8,7 @@ const max_passes = 10
 const widest_edge = 32  // A wider edge is ignored here, though its crossings count everywhere else.
 
 // A community is known by the row that started it, which may since have left.
-type Label = Size
+pub type Label = Size
 
 // Starts each row in a community of its own, and lets it join the one that it's used with most, as
 // long as that has fewer than `limit` rows.
@@ -47,14 +47,18 @@ pub fn find(graph: UsageGraph, limit: Size) -> List<List<RowId>> {
 // How many times the row is used with a row of each community.
 fn ties_by_community(graph: UsageGraph, labels: [Label], row: RowId) -> Map<Label, Int> {
   var ties = Map<Label, Int>()
+  for_each_tie(graph, row, (other, weight) => { ties.get_or_insert(labels[other], 0) += weight })
+  ties
+}
+
+// Visits the other rows of each of the row's edges, with that edge's weight.
+pub fn for_each_tie(graph: UsageGraph, row: RowId, visit: fn(RowId, Int)) {
   for at in graph.edges_of_row[row] {
     edge = graph.edges[at]
     if edge.rows.size > widest_edge { continue }
 
     for other in edge.rows {
-      if other != row { ties.get_or_insert(labels[other], 0) += edge.weight }
+      if other != row { visit(other, edge.weight) }
     }
   }
-
-  ties
 }

@@ -7,6 +7,7 @@ import ./crossings { exact_crossings }
 import ./groups
 import ./jams
 import ./layout { Layout }
+import ./lineup
 import ./plan { MaxMoves, Plan }
 import ./room { ExtraRoom }
 import ./tidy
@@ -25,6 +26,10 @@ const max_refusals = 16   // A row that has refused this many trades in a pass i
 
 // How many rows of a full node are asked to make room for one that wants to come in.
 const partners_to_try = 16
+
+// A lineup moves most rows, and refining it takes time. So it's only tried if it starts with less
+// than this share of the crossings of each other start.
+const clear_lead = 0.9
 
 // A row that may be asked to leave its node. `loss` is the fewest crossings that leaving would have
 // added when the pass began.
@@ -76,17 +81,7 @@ pub fn make_plan(
   }
 
   graph = UsageGraph.of(workload)
-  largest_node = workload.capacities.max() else return Choice { accepted: none }
-
-  // Clusters grow until they fill a node, which suits groups that should share one. Communities
-  // stop at a group's boundary, so many of them can be packed without splitting any.
-  starts = [
-    workload.placement,
-    clusters.packed(workload, clusters.by_heaviest_edges(graph, largest_node)),
-    clusters.packed(workload, communities.find(graph, largest_node)),
-  ]
-
-  proposals = parallel.map(starts, start => refined(workload, graph, start))
+  proposals = parallel.map(starts(workload, graph), start => refined(workload, graph, start))
   usual = best_plan(workload, proposals, none) else return Choice { accepted: none }
   var with_room: Plan? = usual
   if max_moves is some(most) and usual.moves.size > most {
@@ -115,6 +110,26 @@ pub fn make_plan(
   }
 
   Choice.of(whole, with_room, whole)
+}
+
+// The placements that the search sets out from.
+fn starts(workload: Workload, graph: UsageGraph) -> List<Placement> {
+  largest_node = workload.capacities.max() else return []
+
+  // Clusters grow until they fill a node, which suits groups that should share one. Communities
+  // stop at a group's boundary, so many of them can be packed without splitting any.
+  innermost = communities.find(graph, largest_node)
+  var found: List<Placement> = [
+    workload.placement,
+    clusters.packed(workload, clusters.by_heaviest_edges(graph, largest_node)),
+    clusters.packed(workload, innermost),
+  ]
+
+  lined_up = clusters.packed(workload, lineup.pieces(graph, innermost, workload.capacities))
+  left = F64(crossings.total(workload.transactions, lined_up))
+  rivals = parallel.map(found, start => F64(crossings.total(workload.transactions, start)))
+  if rivals.all(rival => left < clear_lead * rival) { found.push(lined_up) }
+  found
 }
 
 fn has_jam(workload: Workload, chosen: Plan) -> Bool {

@@ -43,7 +43,7 @@ check_whole() {
 }
 
 check_whole run 1
-for spare in 10 100 800; do check_whole plan $spare; done
+for spare in 10 100 800 2000; do check_whole plan $spare; done
 
 generate 2 50 > /dev/null
 for limit in 50 60 80 100 120; do
