@@ -1047,3 +1047,39 @@ test "one free place on an empty node lets full nodes make all their trades" wit
     expect run_command("plan - --extra-room 0", input) == CommandResult { stdout }
   })
 }
+
+const shop_plan = """
+  Crossings: 1 before, 0 after
+  Plan: 1 move
+    bo: west -> east
+
+  Node  Capacity  Rows before  Rows after
+  east         2            1           2
+  west         1            1           0
+
+  """
+
+const shop_rows = "node east 2\nnode west 1\nrow ann east 10\nrow bo west 0\n"
+
+test "a lone carriage return ends a line, and so a comment" with scenarios {
+  with_tool(() => {
+    input = "# A shop\n{shop_rows}txn transfer ann bo 4\n".replace("\n", "\r")
+    expect run_command("plan -", input) == CommandResult { stdout: shop_plan }
+  })
+}
+
+test "a # inside a word is refused, so it can't hide the steps after it" with scenarios {
+  with_tool(() => {
+    refusal = run_command("run -", input: "{shop_rows}txn read ann#1; set bo 5\n")
+    expect refusal.exit_code == 2 and refusal.stdout == "" and refusal.stderr.contains("line 5")
+  })
+}
+
+test "a comment follows white space or starts a line, and may have a # inside a word"
+    with scenarios {
+  with_tool(() => {
+    text = "#shop#1\n{shop_rows}txn read ann #1; read bo\ntxn read ann; read bo\t# order#2\n"
+    expect run_command("plan -", input: text.replace("\n", "\r\n"))
+      == CommandResult { stdout: shop_plan }
+  })
+}
