@@ -1,3 +1,5 @@
+import random
+
 const sample = """
   # Comments and blank lines are skipped.
 
@@ -52,4 +54,53 @@ test problem_with {
 test "a line or a step of the wrong shape is refused" {
   expect problem_with(each("txn", "node north", "rows")).starts_with("expected `node NAME")
   expect problem_with(each("txn read ann;", "txn add ann")).starts_with("expected `read ROW`")
+}
+
+fn any_of(edit rng: random.Rng, texts: [Str]) -> Text { texts[rng.below(texts.size)] }
+
+// Writes the lines with any mix of comments and line endings.
+fn written(edit rng: random.Rng, lines: [Text]) -> Text {
+  var text = any_of(edit rng, ["", "\u{feff}"])
+  for line in lines {
+    text += line
+    if rng.below(2) == 0 {
+      if not line.is_empty() { text += any_of(edit rng, [" ", "\t", "\u{c}", "  "]) }
+      text += any_of(edit rng, ["#", "##", "# é#1", "#; set ann 0", "# txn read ann"])
+    }
+
+    // An LF straight after a CR wouldn't end a line of its own.
+    text += any_of(edit rng, ["\r", "\r\n", if text.ends_with("\r") { "\r" } else { "\n" }])
+  }
+
+  text
+}
+
+test "every step outside a comment is read, or else its line is refused" (seed: u32) {
+  var rng = random.new(seed)
+  var lines: List<Text> = ["", "node east 1", "row ann east 0"], expected = List<Transaction>()
+  for _ in 0..rng.below(9) {
+    values = List.filled_by(rng.below(4), _ => rng.below(100))
+    steps = values.map(value => "set ann {value}").join(any_of(edit rng, [";", "; ", " ;\t"]))
+    lines.push(if values.is_empty() { "" } else { "txn {steps}" })
+    if not values.is_empty() {
+      expected.push(Transaction(values.map(value => Step.set(0, value))))
+    }
+  }
+
+  expect parse(written(edit rng, lines)).transactions == expected
+
+  index = rng.below(lines.size)
+  line = lines[index]
+  for at, byte in line.bytes {
+    if byte == ' ' or byte == '\t' { continue }
+
+    var spoiled = copy lines
+    spoiled[index].insert(at + 1, "#")
+    _ = parse(written(edit rng, spoiled)) catch invalid {
+      expect invalid.line_number == index + 1
+      continue
+    }
+
+    panic("{spoiled[index]} wasn't refused")
+  }
 }
