@@ -22,6 +22,7 @@ None.
 11. With that option, a row leaves only once its destination has set room aside for it, and no
     transaction waits for a node to have room.
 12. With `--max-moves M`, no more than M rows change node, in the plan or in the run.
+13. Every step that's written outside a comment is part of the workload, or the workload is refused.
 
 ## Other rules
 - A transaction runs on the node that has the most of its rows, and each of its rows that lives
@@ -58,6 +59,7 @@ None.
   tenants apart.
 - A workload whose rows don't fit their nodes at the start is refused.
 - A name is one word, with no `#`, `;` or control character. Rows and nodes may share a name.
+- White space is a space, a tab or a form feed. So a `#` after a no-break space is refused.
 - Clients take transactions in the file's order, and each waits for its answer before it takes
   another. So with `--clients 1` they run in that order. With more, the recorded order can differ
   from it and between runs, and so can the aborts and the final values.

@@ -30,14 +30,26 @@ type Reader {
 
 pub fn parse(text: Str) -> Workload {
   var reader = Reader {}
-  for index, line in text.lines() {
-    (content, _comment) = line.cut('#')
-    reader.read_line(content.trim()) catch problem {
+
+  // A lone carriage return ends a line too.
+  for index, line in text.lines().flat_map(line => line.split('\r').list()) {
+    reader.read_line(without_comment(line).trim()) catch problem {
       fail InvalidLine { line_number: index + 1, problem: problem.message }
     }
   }
 
   reader.workload
+}
+
+fn without_comment(line: Str) -> Str {
+  (content, comment) = line.cut('#')
+  if comment is not none and content.bytes.last() is some(before) and not before.is_space() {
+    fail Problem {
+      message: "`#` only starts a comment at the start of a line or after white space",
+    }
+  }
+
+  content
 }
 
 fn Reader.read_line(edit self, line: Str) {
