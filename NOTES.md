@@ -57,6 +57,8 @@ None.
   rows, and even with smaller groups inside the tenants. Tenants of mixed sizes on nodes with no spare
   room can leave more, since one may be split. Transactions of more than 32 rows aren't used to tell
   tenants apart.
+- A few dozen transactions that scan every node take about as long to plan as a file of the same
+  size with only random pairs, or less, with or without `--max-moves`.
 - A workload whose rows don't fit their nodes at the start is refused.
 - A name is one word, with no `#`, `;` or control character. Rows and nodes may share a name.
 - White space is a space, a tab or a form feed. So a `#` after a no-break space is refused.

@@ -66,7 +66,7 @@ fn leavers_of(layout: Layout, graph: UsageGraph) -> Map<(NodeId, NodeId?), List<
   var gains = Map<(NodeId, NodeId?), List<(Int, RowId)>>()
   for row, node in layout.placement {
     savings = layout.savings(graph, row)
-    gains.get_or_insert((node, none), []).push((-(savings.by_node.get(node) else 0), row))
+    gains.get_or_insert((node, none), []).push((-savings.by_node[node], row))
     if savings.by_node.keys().filter(to => to != node).max_by(to => savings.gain(to)) is some(to) {
       gains.get_or_insert((node, to), []).push((savings.gain(to), row))
     }
@@ -119,7 +119,7 @@ pub fn Draft.keep(edit self, step: Step) {
 }
 
 fn Draft.extend(edit self, graph: UsageGraph, edit step: Step, row: RowId, to: NodeId) {
-  step.gain += @layout.savings(graph, row).gain(to)
+  step.gain += @layout.gain(graph, row, to)
   step.cost += @cost(row, to)
   step.sources[row] = @layout.placement[row]
   @move(graph, row, to)
@@ -169,14 +169,15 @@ fn Draft.likely_leavers(
 // Unless the step `is_free` already, the row has to join it to a node that is.
 fn Draft.best_exit(edit self, graph: UsageGraph, row: RowId, is_free: Bool) -> Exit? {
   if graph.edges_of_row[row].size > few_edges { @asks[row] += 1 }
-  savings = @layout.savings(graph, row)
-  var nodes = savings.by_node.keys() + [@original[row]]
+  var also: List<NodeId> = [@original[row]]
   for node in @with_room {
-    nodes.push(node)
+    also.push(node)
     if is_free or @is_free[node] { break }
   }
 
-  nodes.retain(node => @layout.room[node] > 0 and (is_free or @is_free[node]))
+  savings = @layout.savings_with_room(graph, row, also)
+  nodes =
+    savings.by_node.keys().filter(node => @layout.room[node] > 0 and (is_free or @is_free[node]))
   exits = nodes.map(to => Exit { row, to, gain: savings.gain(to), cost: @cost(row, to) })
   exits.max_by(exit => (exit.gain, -exit.cost))
 }

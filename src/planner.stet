@@ -193,7 +193,7 @@ fn improve(edit layout: Layout, graph: UsageGraph, trades: Int) -> Bool {
     savings = layout.savings(graph, row)
     targets = savings.by_node.keys().filter(node => savings.gain(node) > 0)
     for rank, to in targets.sorted_by(node => -savings.gain(node)) {
-      if rank >= trades and layout.room[to] == 0 { continue }
+      if layout.room[to] == 0 and (rank >= trades or partners[to].is_empty()) { continue }
 
       layout.move(graph, row, to)
       if layout.room[to] >= 0
@@ -215,7 +215,7 @@ fn partners_by_node(layout: Layout, graph: UsageGraph) -> List<Deque<Partner>> {
   for row, home in layout.placement {
     savings = layout.savings(graph, row)
     elsewhere = savings.by_node.filter_map((node, saved) => if node == home { none } else { saved })
-    loss = (savings.by_node.get(home) else 0) - (elsewhere.max() else 0)
+    loss = savings.by_node[home] - (elsewhere.max() else 0)
     ranked[home].push(Partner { loss, row })
   }
 
@@ -241,7 +241,7 @@ fn make_room(
       continue
     }
 
-    savings = layout.savings(graph, partner.row)
+    savings = layout.savings_with_room(graph, partner.row, also: [vacated])
     var to = vacated
     for node, _ in savings.by_node {
       if layout.room[node] > 0 and savings.gain(node) > savings.gain(to) { to = node }

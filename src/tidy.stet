@@ -100,7 +100,7 @@ fn undo_if_needless(
   away = layout.placement[row]
   if away == home { return }
   if layout.room[home] == 0 { return agenda.waiting[home].push(row) }
-  if layout.savings(graph, row).gain(home) < 0 { return }
+  if layout.gain(graph, row, home) < 0 { return }
 
   layout.move(graph, row, home)
   agenda.add(:node(away), 1)

@@ -23,7 +23,7 @@ pub fn to_limit(
   while moves.size > max_moves {
     rated = moves.map(move => {
       if favored.has(move.row) { return Rated { move, loss: F64.infinity() } }
-      Rated { move, loss: F64(-layout.savings(graph, move.row).gain(move.from)) }
+      Rated { move, loss: F64(-layout.gain(graph, move.row, move.from)) }
     })
 
     send_back(edit layout, graph, rated, (moves.size - max_moves).ceil_div(parts))

@@ -132,7 +132,7 @@ fn Jam.gain(self, edit layout: Layout, usage_graph: UsageGraph) -> Int {
 fn Jam.keeps_its_moves(self, edit layout: Layout, usage_graph: UsageGraph, detour: Detour) -> Bool {
   for row in detour.rows { layout.move(usage_graph, row, detour.to) }
   are_all_needed =
-    @leavers[detour.vacated].all(row => layout.savings(usage_graph, row).gain(detour.vacated) < 0)
+    @leavers[detour.vacated].all(row => layout.gain(usage_graph, row, detour.vacated) < 0)
   for row in detour.rows { layout.move(usage_graph, row, detour.vacated) }
   are_all_needed
 }
