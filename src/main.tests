@@ -1083,3 +1083,58 @@ test "a comment follows white space or starts a line, and may have a # inside a 
       == CommandResult { stdout: shop_plan }
   })
 }
+
+// Whole tenants of these sizes fill two nodes in turn, and their rows are declared in turn. Each is
+// read whole `reads` times, and each on west shares `links` transactions with the one before it.
+fn whole_tenants(sizes: [Int], reads: Int, links: [Int]) -> Text {
+  var text = "node east {sizes.sum() / 2}\nnode west {sizes.sum() / 2}\n"
+  for row in 0..(sizes.max() else 0) {
+    for tenant, size in sizes {
+      if row < size {
+        text += "row t{tenant}r{row} {if tenant % 2 == 0 { "east" } else { "west" }} 0\n"
+      }
+    }
+  }
+
+  for tenant, size in sizes {
+    steps = List.filled_by(size, row => "read t{tenant}r{row}")
+    text += "txn {steps.join("; ")}\n".repeat(reads)
+    if tenant % 2 == 1 {
+      text += "txn read t{tenant}r0; read t{tenant - 1}r0\n".repeat(links[tenant / 2])
+    }
+  }
+
+  text
+}
+
+test "a limit is spent on the two tenants that gain most by trading places" with scenarios {
+  with_tool(() => {
+    input = whole_tenants([5, 4, 4, 5, 5, 4, 4, 5], reads: 7, links: [2, 2, 1, 1])
+    stdout = """
+      Crossings: 6 before, 2 after
+      Crossings with no limit on moves: 0
+      Plan: 8 moves
+        t1r0: west -> east
+        t2r0: east -> west
+        t1r1: west -> east
+        t2r1: east -> west
+        t1r2: west -> east
+        t2r2: east -> west
+        t1r3: west -> east
+        t2r3: east -> west
+
+      Node  Capacity  Rows before  Rows after
+      east        18           18          18
+      west        18           18          18
+
+      """
+    expect run_command("plan - --max-moves 8", input) == CommandResult { stdout }
+  })
+}
+
+test "each 200 moves trade two tenants of 100 rows" {
+  (tenants, max_moves) = each((8, 200), (8, 201), (8, 300), (8, 399), (64, 1600))
+  text = whole_tenants(List.filled(tenants, 100), reads: 5, links: List.filled(tenants / 2, 1))
+  chosen = planner.make_plan(workload.parse(text), none, max_moves).accepted
+  expect chosen?.crossings_after == tenants / 2 - max_moves / 200 * 2
+}
