@@ -201,3 +201,58 @@ test "no extra room costs no more than sending one of the usual plan's rows else
     }
   }
 }
+
+// Tenants of a few sizes start whole, on nodes with hardly any room, and their rows are in any
+// order. Each is held together by one transaction, a chain or a star, more than the links between
+// them are.
+fn linked_tenants(edit rng: random.Rng) -> (Workload, List<List<RowId>>) {
+  (nodes, smallest) = (rng.between(2, 4), rng.between(4, 12))
+  sizes = List.filled_by(nodes * rng.between(2, 5), _ => smallest + rng.below(2))
+  var owners = List<Int>(), tenants = List.filled(sizes.size, List<RowId>())
+  for tenant, size in sizes { owners.grow_by(size, tenant) }
+  rng.shuffle(edit owners)
+  for row, tenant in owners { tenants[tenant].push(row) }
+
+  var sample = Workload {
+    capacities: List.filled(nodes, 0),
+    placement: owners.map(tenant => NodeId(tenant % nodes)),
+  }
+
+  for rows in tenants {
+    shape = rng.below(3)
+    for at in 1..rows.size {
+      used: List<RowId> = if shape == 0 {
+        rows
+      } else {
+        [rows[if shape == 1 { at - 1 } else { 0 }], rows[at]]
+      }
+
+      sample.transactions.grow_by(7, samples.reading(used))
+      if shape == 0 { break }
+    }
+  }
+
+  for _ in 0..6 {
+    sample.transactions.push(samples.reading([rng.below(owners.size), rng.below(owners.size)]))
+  }
+
+  (samples.crowded(edit rng, sample), tenants)
+}
+
+test "if a plan is cut down, no trade of two tenants within the limit would save more" (seed: u32) {
+  var rng = random.new(seed)
+  (sample, tenants) = linked_tenants(edit rng)
+  whole = make_plan(sample).accepted else return
+  max_moves = min(2 * tenants[0].size + rng.below(9), whole.moves.size - 1)
+  left = crossings_left(sample, make_plan(sample, none, max_moves))
+  for at, one in tenants {
+    for other in tenants[..at] {
+      var traded = copy sample.placement
+      for row in one { traded[row] = sample.placement[other[0]] }
+      for row in other { traded[row] = sample.placement[one[0]] }
+      if plan.accept(sample, traded, none, max_moves) is some(rival) {
+        expect left <= rival.crossings_after
+      }
+    }
+  }
+}
