@@ -36,7 +36,8 @@ None.
 - The whole plan is the one that the same command makes without `--max-moves`. If it has M moves or
   fewer, it's the plan, and if there's none, there's no plan. Otherwise at most M moves go where they
   save the most crossings that the planner can find, even if they aren't among the whole plan's.
-  Rows that only gain together count, and a row that moves to make room takes one of the M.
+  Rows that only gain together count, and so do two tenants that only gain by trading places, whatever
+  the rows' order. A row that moves to make room takes one of the M.
 - On 64 tenants of 100 rows, on 8 nodes of 960, a limit of 100 or 1,000 saves at least as many
   crossings as that many of the whole plan's moves do on average.
 - If those tenants fill 8 nodes and an empty one of any capacity from 1 up is added, a plan with

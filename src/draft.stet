@@ -17,6 +17,7 @@ const max_asks = 64
 // `gain` is in crossings, and `cost` is how many more rows are away from their original nodes.
 pub type Step {
   pub readonly gain: Int = 0,
+  pub readonly arrival_gain: Int = 0,  // The part of the gain from before any row made room.
   pub readonly cost: Int = 0,
   pub readonly sources: Map<RowId, NodeId> = Map(),  // Where each row that moved was before.
 }
@@ -87,9 +88,7 @@ pub fn Draft.gather(edit self, graph: UsageGraph, rows: [RowId], to: NodeId) -> 
   var is_free = @is_free[to] or vacated.any(node => @is_free[node])
   candidates = @likely_leavers(to, vacated, incoming.size - @layout.room[to], staying: rows)
 
-  var step = Step {}
-  for row in incoming { @extend(graph, edit step, row, to) }
-
+  var step = @arrive(graph, incoming, to)
   var exits = candidates.filter_map(row => @best_exit(graph, row, is_free))
   exits.sort_by(exit => (exit.gain, -exit.cost))
   while @layout.room[to] < 0 {
@@ -104,6 +103,27 @@ pub fn Draft.gather(edit self, graph: UsageGraph, rows: [RowId], to: NodeId) -> 
     is_free = true
   }
 
+  step
+}
+
+// A trade between these nodes wouldn't be jammed.
+pub fn Draft.can_trade(self, one: NodeId, other: NodeId) -> Bool {
+  one != other and (@is_free[one] or @is_free[other])
+}
+
+// Each set of rows has to be on one node, and the two nodes have to be able to trade, and end
+// within their capacities.
+pub fn Draft.trade(edit self, graph: UsageGraph, rows: [RowId], leaving: [RowId]) -> Step {
+  (from, to) = (@layout.placement[rows[0]], @layout.placement[leaving[0]])
+  var step = @arrive(graph, rows, to)
+  for row in leaving { @extend(graph, edit step, row, from) }
+  step
+}
+
+fn Draft.arrive(edit self, graph: UsageGraph, rows: [RowId], to: NodeId) -> Step {
+  var step = Step {}
+  for row in rows { @extend(graph, edit step, row, to) }
+  step.arrival_gain = step.gain
   step
 }
 

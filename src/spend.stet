@@ -3,6 +3,7 @@ import parallel
 import ./crossings
 import ./draft { Draft }
 import ./plan { MaxMoves }
+import ./trades { Market }
 import ./transaction { RowId }
 import ./usage { UsageGraph }
 import ./workload { NodeId }
@@ -68,11 +69,13 @@ pub fn on_best_offers(
   max_moves: MaxMoves,
 ) -> Bool {
   gainful = offers(draft, graph, groups, max_moves - draft.moved).filter(offer => offer.gain > 0)
+  var market = Market(draft, graph, groups)
   var queue = Heap.of(gainful, is_better), has_gained = false
   while draft.moved < max_moves and queue.pop(is_better) is some(offer) {
     if offer.cost > max_moves - draft.moved { continue }
 
-    step = draft.gather(graph, groups[offer.group], offer.to) else continue
+    step = market.gather(edit draft, groups[offer.group], offer.to, max_moves - draft.moved)
+      else continue
     if step.gain <= 0 or draft.moved > max_moves {
       draft.undo(graph, step)
       continue
