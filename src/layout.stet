@@ -38,7 +38,14 @@ pub fn Layout.move(edit self, graph: UsageGraph, row: RowId, to: NodeId) {
 
 // By how many the crossings fall if the row moves to this node. It's negative if they rise.
 pub fn Layout.gain(self, graph: UsageGraph, row: RowId, to: NodeId) -> Int {
-  @savings_where(graph, row, also: [to], node => node == to).gain(to)
+  home = @placement[row]
+  graph.edges_of_row[row].sum(edge => {
+    tally = @tallies[edge]
+    most = tally.most_others(home)
+    graph.edges[edge].weight * (
+      Int(tally.share_of(to).others(home) == most) - Int(tally.share_of(home).others(home) == most)
+    )
+  })
 }
 
 // The crossings that a row would save on each listed node, compared with a node that has none of
@@ -70,9 +77,7 @@ fn Layout.savings_where(
   var by_node = Map<NodeId, Int>(), spread = List<(Size, Int)>()
   for edge in graph.edges_of_row[row] {
     tally = @tallies[edge]
-    var most = 0
-    for share in tally.largest(2) { most = max(most, share.others(home)) }
-
+    most = tally.most_others(home)
     contenders = tally.with_at_least(most)
     if tally.is_wide() and contenders.size > few_nodes {
       spread.push((edge, most))
@@ -180,6 +185,9 @@ pub fn Layout.joint_gains(
 
 // How many of the share's rows aren't moving. The uses have to be in order of their nodes.
 fn staying(share: Share, moving: [Use]) -> Int {
+  // This is the usual case, in the search's hottest loop.
+  if moving is [only] { return share.others(only.1) }
+
   first = moving.partition_point(use => use.1 < share.node)
   share.rows - moving[first..].partition_point(use => use.1 == share.node)
 }

@@ -75,6 +75,13 @@ pub fn Tally.largest(self, count: Size) -> [Share] {
   if @is_wide() { @shares.first_items(count) } else { @shares[..] }
 }
 
+// The most rows that any node has, without one that lives on `home`.
+pub fn Tally.most_others(self, home: NodeId) -> Int {
+  var most = 0
+  for share in @largest(2) { most = max(most, share.others(home)) }
+  most
+}
+
 // The shares that have at least this many rows, or all of a narrow edge's.
 pub fn Tally.with_at_least(self, rows: Int) -> [Share] {
   if @is_wide() {
