@@ -1,6 +1,6 @@
 #!/bin/sh
 # Checks that scans of any width, on few nodes or many, plan in about the time of a million random
-# pairs, which use as many rows in all. It takes a few minutes, so run it by hand from the project's
+# pairs, which use as many rows in all. It takes ten minutes, so run it by hand from the project's
 # top, after `stet build`.
 set -eu
 
@@ -19,14 +19,15 @@ BEGIN {
   srand(1)
   for (txn = 0; txn < 1000000; txn++) print "txn read " any_row() "; read " any_row()
 }' >> workload
-began=$(date +%s)
-"$program" plan workload > report
-allowed=$((($(date +%s) - began) * 3 / 2))
+mv workload pairs
 
-for width in 40000 4000 400; do
-  for nodes in "10 4000" "100 410" "1000 40" "1000 50"; do
-    generate $nodes $((2000000 / width)) $width
-    for options in "" "--max-moves 10"; do
+for options in "" "--max-moves 10" "--max-moves 1000"; do
+  began=$(date +%s)
+  "$program" plan pairs $options > report
+  allowed=$((($(date +%s) - began) * 3 / 2))
+  for width in 40000 4000 400; do
+    for nodes in "10 4000" "100 410" "1000 40" "1000 50"; do
+      generate $nodes $((2000000 / width)) $width
       timeout $allowed "$program" plan workload $options > report || {
         echo "no answer in $allowed s: $width rows wide, nodes and capacity $nodes, $options"
         failed=1

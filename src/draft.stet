@@ -83,6 +83,8 @@ pub fn Draft.cost(self, row: RowId, to: NodeId) -> Int {
 
 // Returns none, and moves nothing, if it finds no way to make room.
 pub fn Draft.gather(edit self, graph: UsageGraph, rows: [RowId], to: NodeId) -> Step? {
+  if rows.size > @layout.capacities[to] { return none }
+
   incoming = rows.filter(row => @layout.placement[row] != to)
   vacated = Set.of(incoming.map(row => @layout.placement[row])).keys()
   var is_free = @is_free[to] or vacated.any(node => @is_free[node])

@@ -14,7 +14,7 @@ pub type Layout {
   pub readonly placement: Placement,
   pub readonly room: List<Int>,  // For each node. It's negative in the middle of a trade.
   tallies: List<Tally>,          // For each edge.
-  capacities: List<Size>,
+  pub readonly capacities: List<Size>,
 }
 
 pub fn Layout.new(graph: UsageGraph, placement: Placement, capacities: [Size]) -> Layout {
@@ -130,7 +130,9 @@ fn Layout.some_leaders(self, graph: UsageGraph, spread: [Size], row: RowId) -> L
 type Use = (Size, NodeId)
 
 // By how many the crossings fall if all these rows go to one node. It lists `also`, and every node
-// where they'd gain more than on an empty one, but only a few of their spread edges' nodes.
+// where they'd gain more than on an empty one, but only a few of their spread edges' nodes. A gain
+// is exact if the rows fit. Otherwise it leaves out a wide edge's rows that would have to make
+// room.
 pub fn Layout.joint_gains(
   self,
   graph: UsageGraph,
@@ -162,7 +164,8 @@ pub fn Layout.joint_gains(
     }
 
     for share in contenders {
-      lead = staying(share, moving) - to_beat
+      lead = (if tally.is_wide() { @able_to_stay(share, moving) } else { staying(share, moving) })
+        - to_beat
       if lead >= 0 { gains.get_or_insert(share.node, 0) += weight * lead }
     }
   }
@@ -174,13 +177,19 @@ pub fn Layout.joint_gains(
   for (moving, to_beat) in spread {
     edge = moving[0].0
     for node, edit gain in gains {
-      lead = staying(@tallies[edge].share_of(node), moving) - to_beat
+      lead = @able_to_stay(@tallies[edge].share_of(node), moving) - to_beat
       gain += graph.edges[edge].weight * max(lead, 0)
     }
   }
 
   for _, edit gain in gains { gain += anywhere }
   gains
+}
+
+// How many of the share's other rows its node could still hold once the moving ones have come.
+fn Layout.able_to_stay(self, share: Share, moving: [Use]) -> Int {
+  if share.rows == 0 { return 0 }
+  min(staying(share, moving), @capacities[share.node] - moving.size)
 }
 
 // How many of the share's rows aren't moving. The uses have to be in order of their nodes.

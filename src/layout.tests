@@ -50,7 +50,9 @@ test "with scans, each gain that's listed is exact too" (seed: u32) {
 
   (rows, also) = (rng.sample(every_row, rng.between(1, 4)), NodeId(rng.below(nodes)))
   for to, gain in layout.joint_gains(graph, rows, also) {
-    expect gain == recounted_gain(sample, layout.placement, rows, to)
+    recounted = recounted_gain(sample, layout.placement, rows, to)
+    fits = rows.count(row => layout.placement[row] != to) <= layout.room[to]
+    expect if fits { gain == recounted } else { gain <= recounted }
   }
 
   expect layout.gain(graph, rows[0], also)

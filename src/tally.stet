@@ -4,7 +4,7 @@ import ./transaction { RowId }
 import ./workload { NodeId }
 
 // For an edge of up to this many rows, it's quicker to visit them all than to keep an index.
-const narrow_edge = 128
+pub const narrow_edge = 128
 
 pub data Share { node: NodeId, rows: Int }
 
