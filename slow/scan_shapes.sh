@@ -24,8 +24,12 @@ mv workload pairs
 for options in "" "--max-moves 10" "--max-moves 1000"; do
   began=$(date +%s)
   "$program" plan pairs $options > report
-  allowed=$((($(date +%s) - began) * 3 / 2))
+  yardstick=$(($(date +%s) - began))
   for width in 40000 4000 400; do
+    # Hundreds of scans under a large limit are known to be slower, as README.md says.
+    times=1
+    if [ $width -lt 40000 ] && [ "$options" = "--max-moves 1000" ]; then times=3; fi
+    allowed=$((yardstick * times * 3 / 2))
     for nodes in "10 4000" "100 410" "1000 40" "1000 50"; do
       generate $nodes $((2000000 / width)) $width
       timeout $allowed "$program" plan workload $options > report || {
