@@ -41,8 +41,9 @@ None.
 - On 64 tenants of 100 rows, on 8 nodes of 960, a limit of 100 or 1,000 saves at least as many
   crossings as that many of the whole plan's moves do on average.
 - If those tenants fill 8 nodes and an empty one of any capacity from 1 up is added, a plan with
-  `--extra-room 0` leaves at most a quarter more crossings than whole tenants do. On the workload of
-  bug 1 in REVIEWS.md, each limit from 50 up saves at least 1,356.
+  `--extra-room 0` leaves at most a quarter more crossings than whole tenants do. With an empty node
+  of 50, on the tenants that test/new_node.sh draws from seed 2, each `--max-moves` from 50 up saves at
+  least 1,356.
 - A pull is put off if its node has no room, or the node can't tell by itself that the remaining
   moves could do without that room. The request is forwarded to the row's source, so it's no wait for
   the row, and adds nothing to the delay caused by moving.
