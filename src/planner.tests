@@ -256,3 +256,11 @@ test "if a plan is cut down, no trade of two tenants within the limit would save
     }
   }
 }
+
+test "each 200 moves trade two tenants of 100 rows" {
+  (tenants, max_moves) = each((8, 200), (8, 201), (8, 300), (8, 399), (64, 1600))
+  text =
+    samples.whole_tenants(List.filled(tenants, 100), reads: 5, links: List.filled(tenants / 2, 1))
+  chosen = make_plan(workload.parse(text), none, max_moves).accepted
+  expect chosen?.crossings_after == tenants / 2 - max_moves / 200 * 2
+}

@@ -72,3 +72,26 @@ fn random_step(edit rng: random.Rng, rows: Int) -> Step {
     else => :transfer(row, rng.below(rows), rng.below(9))
   }
 }
+
+// Whole tenants of these sizes fill two nodes in turn, and their rows are declared in turn. Each is
+// read whole `reads` times, and each on west shares `links` transactions with the one before it.
+pub fn whole_tenants(sizes: [Int], reads: Int, links: [Int]) -> Text {
+  var text = "node east {sizes.sum() / 2}\nnode west {sizes.sum() / 2}\n"
+  for row in 0..(sizes.max() else 0) {
+    for tenant, size in sizes {
+      if row < size {
+        text += "row t{tenant}r{row} {if tenant % 2 == 0 { "east" } else { "west" }} 0\n"
+      }
+    }
+  }
+
+  for tenant, size in sizes {
+    steps = List.filled_by(size, row => "read t{tenant}r{row}")
+    text += "txn {steps.join("; ")}\n".repeat(reads)
+    if tenant % 2 == 1 {
+      text += "txn read t{tenant}r0; read t{tenant - 1}r0\n".repeat(links[tenant / 2])
+    }
+  }
+
+  text
+}
