@@ -1,6 +1,7 @@
 // Tests of both commands with --max-moves, alone and then with --extra-room.
 import server/scenarios { CommandResult, run_command }
-import ./main { full_and_new, no_plan, with_tool }
+import ./main { no_plan, with_tool }
+import ./main_extra_room { full_and_new }
 import ./samples { whole_tenants }
 
 // Moving to the shop saves ann one crossing, cy two and bo three.
