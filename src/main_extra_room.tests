@@ -1,8 +1,7 @@
 // Tests of both commands with --extra-room, and of the room that's used without it.
 import server/scenarios { CommandResult, run_command }
-import ./main {
-  full_trade, full_trade_plan, households, pair_plan, pair_run, report_on_six_pairs, with_tool,
-}
+import ./main { full_trade, full_trade_plan, households, pair_plan, with_tool }
+import ./main_run { pair_run, report_on_six_pairs }
 
 test "--extra-room only takes a whole number from 0 up" with scenarios {
   with_tool(() => {
