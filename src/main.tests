@@ -1,7 +1,7 @@
 // These tests run the real main on a simulated machine. This file has the README's example, reading
 // options and workloads, the exit codes, and what the files beside it share. Each of those has one
 // subject: main_plan.tests, main_run.tests, main_extra_room.tests and main_max_moves.tests.
-import server/scenarios { CommandResult, run_command, start_command }
+import server/scenarios { CommandResult, run_command, start_command, write_file }
 
 pub const pair = """
   node east 1
@@ -137,6 +137,23 @@ test "a workload that's missing or wrong exits with 2" with scenarios {
       == CommandResult { exit_code: 2, stderr: "regroup: line 2: node east is full\n" }
     expect run_command("plan -", input: [0xff])
       == CommandResult { exit_code: 2, stderr: "regroup: the workload isn't UTF-8\n" }
+  })
+}
+
+test "a named file that overfills a node is refused, with the line" with scenarios {
+  with_tool(() => {
+    write_file(
+      "shop.txt",
+      """
+        node east 1
+        node west 5
+        row ann east 1
+        row bo east 2
+        txn read ann; read bo
+        """,
+    )
+    expect run_command("plan shop.txt")
+      == CommandResult { exit_code: 2, stderr: "regroup: line 4: node east is full\n" }
   })
 }
 

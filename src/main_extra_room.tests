@@ -344,3 +344,108 @@ test "with room for every row, no pull is put off and --pace sets the speed" wit
     expect run_command("run pair --clients 1 {limit}") == CommandResult { stdout }
   })
 }
+
+// West is full, so ann can only come once amy has left.
+const waiting_for_room = """
+  node east 3
+  node west 3
+  row ann east 10
+  row al east 10
+  row bo west 10
+  row bea west 10
+  row amy west 10
+  txn add bo 1
+  txn transfer ann bo 4; read bea
+  txn transfer amy al 3
+  """
+
+test "a pull is put off if its node has no room" with scenarios {
+  with_tool(() => {
+    stdout = """
+      Crossings: 2 before, 0 after
+      Plan: 2 moves
+        ann: east -> west
+        amy: west -> east
+
+      Node  Capacity  Rows before  Rows after
+      east         3            2           2
+      west         3            3           3
+
+      Run     Mean latency  Slowest
+      before       3.33 ms     4 ms
+      moving       3.33 ms     4 ms
+      after        2.00 ms     2 ms
+
+      Delay caused by moving: 2 ms in all, over 1 transaction, at most 2 ms
+      Rows moved: 1 pulled early, 1 in the background, the last at 22 ms
+      Late copies ignored: 1
+      Pulls put off for lack of room: 1
+      Messages: 23 sent, 0 lost, 0 repeated, 0 lagged
+      Restarts: 0
+      Transactions: 3 committed, 0 aborted
+      Checked: the final values match running them one at a time in their recorded order.
+
+      Recorded order:
+        txn 1 committed: bo=11
+        txn 2 committed: ann=6 bo=15 bea=10
+        txn 3 committed: al=13 amy=7
+
+      Final values:
+        ann=6 on west
+        al=13 on east
+        bo=15 on west
+        bea=10 on west
+        amy=7 on east
+
+      """
+    expect run_command("run - --history --clients 1 --extra-room 0", input: waiting_for_room)
+      == CommandResult { stdout }
+  })
+}
+
+test "a seed gives just these faults while a row waits for room" with scenarios {
+  with_tool(() => {
+    stdout = """
+      Crossings: 2 before, 0 after
+      Plan: 2 moves
+        ann: east -> west
+        amy: west -> east
+
+      Node  Capacity  Rows before  Rows after
+      east         3            2           2
+      west         3            3           3
+
+      Run     Mean latency  Slowest
+      before      38.67 ms    86 ms
+      moving      37.33 ms    83 ms
+      after       14.00 ms    32 ms
+
+      Delay caused by moving: 9 ms in all, over 1 transaction, at most 9 ms
+      Rows moved: 0 pulled early, 2 in the background, the last at 91 ms
+      Late copies ignored: 5
+      Pulls put off for lack of room: 0
+      Messages: 52 sent, 9 lost, 12 repeated, 18 lagged
+      Restarts: 3
+      Transactions: 3 committed, 0 aborted
+      Checked: the final values match running them one at a time in their recorded order.
+
+      Recorded order:
+        txn 1 committed: bo=11
+        txn 2 committed: ann=6 bo=15 bea=10
+        txn 3 committed: al=13 amy=7
+
+      Final values:
+        ann=6 on west
+        al=13 on east
+        bo=15 on west
+        bea=10 on west
+        amy=7 on east
+
+      """
+    faults = "--loss 30 --repeats 30 --lag 30 --restarts 3 --seed 7"
+    expect run_command(
+      "run - --history --clients 1 --extra-room 0 {faults}",
+      input: waiting_for_room,
+    ) == CommandResult { stdout }
+  })
+}
