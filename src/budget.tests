@@ -44,10 +44,7 @@ test "every proposal fits the nodes and the limit, and has no wasted or jammed m
       (samples.random_placement(edit rng, sample), rng.below(2), rng.below(8))
     proposed = propose(sample, UsageGraph.of(sample), [start], extra_room, max_moves)
     expect samples.moves_to(sample, proposed).size <= max_moves
-    for node, capacity in sample.capacities {
-      expect proposed.count(each => each == node) <= capacity
-    }
-
+    expect samples.fits(sample, proposed)
     expect plain_waste.needless_moves(sample, proposed) == []
     expect plain_waste.relays(sample, proposed) == []
     expect extra_room > 0 or plain_jams.jammed_rows(sample, proposed) == []
@@ -69,13 +66,12 @@ test "the move with the best rate gives way to pairs that save more in all" {
 
 // Tries every way to move up to `moves` of the rows from `first` on.
 fn fewest_crossings(sample: Workload, placement: Placement, first: RowId, moves: Int) -> Int {
-  loads = plan.rows_per_node(placement, sample.capacities.size)
-  fits = placement.all(node => loads[node] <= sample.capacities[node])
+  fits = samples.fits(sample, placement)
   var fewest = if fits { crossings.total(sample.transactions, placement) } else { Int.max_value() }
   if moves == 0 { return fewest }
 
   for row in first..placement.size {
-    for node in 0..loads.size {
+    for node in 0..sample.capacities.size {
       if node == placement[row] { continue }
 
       var moved = copy placement

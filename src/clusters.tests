@@ -11,7 +11,5 @@ test "packing never overfills a node" (seed: u32) {
     each(by_heaviest_edges(usage_graph, limit), communities.find(usage_graph, limit)),
   )
   expect placement.size == 12
-  for node, capacity in sample.capacities {
-    expect placement.count(each => each == node) <= capacity
-  }
+  expect samples.fits(sample, placement)
 }

@@ -33,11 +33,10 @@ test "whenever one move would help, there's a plan" (seed: u32) {
   sample = samples.random_workload(edit rng, nodes: 3, rows: 8, transactions: 6)
   before = crossings.total(sample.transactions, sample.placement)
   for row in 0..8 {
-    for node, capacity in sample.capacities {
+    for node in 0..sample.capacities.size {
       var moved = copy sample.placement
       moved[row] = node
-      has_room = moved.count(each => each == node) <= capacity
-      if has_room and crossings.total(sample.transactions, moved) < before {
+      if samples.fits(sample, moved) and crossings.total(sample.transactions, moved) < before {
         expect make_plan(sample).accepted is not none
       }
     }

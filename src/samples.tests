@@ -1,4 +1,4 @@
-// Random workloads for the other modules' tests.
+// Workloads for the other modules' tests, and plain questions to ask of their placements.
 import random
 import ./plan { Move }
 import ./transaction { RowId, Step, Transaction }
@@ -59,6 +59,15 @@ pub fn moves_to(workload: Workload, placement: Placement) -> List<Move> {
   }
 
   moves
+}
+
+// A plain count, which shares no code with the check in plan.stet.
+pub fn fits(workload: Workload, placement: Placement) -> Bool {
+  for node, capacity in workload.capacities {
+    if placement.count(each => each == node) > capacity { return false }
+  }
+
+  true
 }
 
 pub fn reading(rows: [RowId]) -> Transaction { Transaction(rows.map(row => Step.look(row))) }

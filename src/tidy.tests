@@ -27,7 +27,7 @@ test "tidying leaves no wasted move, and adds no move or crossing" (seed: u32) {
     expect node == start[row] or node == home or is_redirected
   }
 
-  for node, capacity in sample.capacities { expect tidied.count(each => each == node) <= capacity }
+  expect samples.fits(sample, tidied)
 }
 
 // Checking every row again after each one goes back would take far longer than a test may.

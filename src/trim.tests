@@ -40,5 +40,5 @@ test "trimming only sends rows back, and leaves a placement that fits the limit"
   left = trimmed(sample, start, most, favored: [rng.below(start.size)])
   expect samples.moves_to(sample, left).size <= most
   for row, node in left { expect node == start[row] or node == sample.placement[row] }
-  for node, capacity in sample.capacities { expect left.count(each => each == node) <= capacity }
+  expect samples.fits(sample, left)
 }

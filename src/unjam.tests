@@ -40,10 +40,7 @@ test "the result fits, moves no other row, and has no wasted or jammed move" (se
   proposed = samples.random_placement(edit rng, sample)
   sample.capacities.push(rng.below(4))
   placement = rescued(sample, proposed)
-  for node, capacity in sample.capacities {
-    expect placement.count(each => each == node) <= capacity
-  }
-
+  expect samples.fits(sample, placement)
   expect samples.moves_to(sample, placement).all(move => proposed[move.row] != move.from)
   expect plain_waste.needless_moves(sample, placement) == []
   expect plain_waste.relays(sample, placement) == []
