@@ -4,7 +4,7 @@ import ./plain_jams
 import ./samples { reading }
 import ./workload { Workload }
 
-fn untouched(sample: Workload, graph: UsageGraph, extra_room: ExtraRoom?) -> Draft {
+pub fn untouched(sample: Workload, graph: UsageGraph, extra_room: ExtraRoom?) -> Draft {
   Draft(graph, Layout(graph, sample.placement, sample.capacities), sample.placement, extra_room)
 }
 
@@ -40,25 +40,39 @@ test "with no extra room, a first step never jams" (seed: u32) {
   expect plain_jams.jammed_rows(sample, placement) == []
 }
 
+// Expects that the step took the draft from `before` to a placement that fits and has the rows on
+// `to`, and that it knows its gain and its cost. If there's no step, nothing may have moved.
+pub fn expect_gathered(
+  sample: Workload,
+  before: Placement,
+  draft: Draft,
+  rows: [RowId],
+  to: NodeId,
+  taken: Step?,
+) {
+  after = draft.layout.placement
+  expect draft.moved == samples.moves_to(sample, after).size
+  step = taken else {
+    expect after == before
+    return
+  }
+
+  expect rows.all(row => after[row] == to) and draft.layout.room.all(room => room >= 0)
+  expect step.gain
+    == crossings.total(sample.transactions, before) - crossings.total(sample.transactions, after)
+  expect step.cost == draft.moved - samples.moves_to(sample, before).size
+}
+
 test "a step fits, knows its gain and its cost, and can be taken back" (seed: u32) {
   var rng = random.new(seed)
   sample = samples.crowded_workload(edit rng)
   graph = UsageGraph.of(sample)
   var draft = untouched(sample, graph, none)
   for transaction in sample.transactions {
-    (before, moved, to) = (draft.layout.placement, draft.moved, rng.below(sample.capacities.size))
-    step = draft.gather(graph, transaction.rows, to) else {
-      expect draft.layout.placement == before
-      continue
-    }
-
-    after = draft.layout.placement
-    expect transaction.rows.all(row => after[row] == to)
-      and draft.layout.room.all(room => room >= 0)
-    expect step.gain
-      == crossings.total(sample.transactions, before) - crossings.total(sample.transactions, after)
-    expect draft.moved == samples.moves_to(sample, after).size and step.cost == draft.moved - moved
-    if rng.below(2) == 0 {
+    (before, to) = (draft.layout.placement, rng.below(sample.capacities.size))
+    taken = draft.gather(graph, transaction.rows, to)
+    expect_gathered(sample, before, draft, transaction.rows, to, taken)
+    if taken is some(step) and rng.below(2) == 0 {
       draft.undo(graph, step)
       expect draft.layout.placement == before
     }

@@ -1,7 +1,6 @@
 import random
-import ./crossings
+import ./draft { expect_gathered, untouched }
 import ./groups
-import ./layout { Layout }
 import ./plain_jams
 import ./samples
 
@@ -11,21 +10,14 @@ test "a step fits and knows its gain and its cost, and a first one never jams" (
   graph = UsageGraph.of(sample)
   extra_room = rng.below(2)
   found = groups.find(graph, sample.placement, [], limit: 9)
-  var draft =
-    Draft(graph, Layout(graph, sample.placement, sample.capacities), sample.placement, extra_room)
+  var draft = untouched(sample, graph, extra_room)
   var market = Market(draft, graph, found)
   for rows in reverse found {
     (before, moved, to) = (draft.layout.placement, draft.moved, rng.below(sample.capacities.size))
-    step = market.gather(edit draft, rows, to, max_cost: 9) else {
-      expect draft.layout.placement == before
-      continue
+    step = market.gather(edit draft, rows, to, max_cost: 9)
+    expect_gathered(sample, before, draft, rows, to, step)
+    if extra_room == 0 and moved == 0 {
+      expect plain_jams.jammed_rows(sample, draft.layout.placement) == []
     }
-
-    after = draft.layout.placement
-    expect rows.all(row => after[row] == to) and draft.layout.room.all(room => room >= 0)
-    expect step.gain
-      == crossings.total(sample.transactions, before) - crossings.total(sample.transactions, after)
-    expect step.cost == samples.moves_to(sample, after).size - moved
-    if extra_room == 0 and moved == 0 { expect plain_jams.jammed_rows(sample, after) == [] }
   }
 }
