@@ -1,5 +1,5 @@
-// Finds groups of rows that are mostly used with each other, such as a tenant's. A row's group is
-// decided by all its transactions together, so the odd one that spans two groups doesn't join them.
+// A *community* is a bundle of rows that are mostly used with each other, such as a tenant's. All a
+// row's transactions decide which it joins, so the odd one that spans two doesn't merge them.
 import ./transaction { RowId }
 import ./usage { UsageGraph }
 
@@ -22,7 +22,7 @@ pub fn find(graph: UsageGraph, limit: Size) -> List<List<RowId>> {
       sizes[own] -= 1
       ties = ties_by_community(graph, labels, row)
 
-      // Between equals the larger one wins, so that the pieces of a group merge.
+      // Between equals the larger one wins, so that the pieces of a tenant merge.
       var best = own, best_rank = (ties.get(own) else 0, sizes[own])
       for label, weight in ties {
         if sizes[label] < limit and (weight, sizes[label]) > best_rank {

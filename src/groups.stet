@@ -1,15 +1,17 @@
-// Lists sets of rows that may gain by moving together, even if none would alone. No row is in many
-// of them, so that trying them all takes time in proportion to the workload.
-import graph { UnionFind }
+// A *group* is rows that may gain by moving together, even if none would alone. A limit on moves is
+// spent on groups, and a detour is made by one. They're alternatives to choose from, so they
+// overlap, unlike the bundles of bundles.stet. But no row is in many of them, so that trying them
+// all takes time in proportion to the workload.
+import ./merger { Merger }
 import ./transaction { RowId }
 import ./usage { Edge, UsageGraph }
 import ./workload { NodeId, Placement }
 
 const edges_per_row = 4  // At most this many of a row's edges are groups.
-const small_cluster = 6  // A cluster of this many rows or fewer is listed each time that it grows.
+const small_group = 6    // A group of this many rows or fewer is listed each time that it grows.
 
-// They're single rows, the rows of heavy edges, and clusters of up to `limit` rows that start on
-// one node, or that a proposal sends to one.
+// They're single rows, the rows of heavy edges, and groups that are grown to at most `limit` rows
+// from those that start on one node, or that a proposal sends to one.
 pub fn find(
   usage_graph: UsageGraph,
   original: Placement,
@@ -27,45 +29,41 @@ pub fn find(
     found.add(edge.rows)
   }
 
-  add_clusters(edit found, edges, original.map(node => some(node)), limit)
+  add_grown(edit found, edges, original.map(node => some(node)), limit)
   for proposed in proposals {
     destinations: List<NodeId?> = List.filled_by(
       original.size,
       row => if proposed[row] == original[row] { none } else { proposed[row] },
     )
-    add_clusters(edit found, edges, destinations, limit)
+    add_grown(edit found, edges, destinations, limit)
   }
 
   found.keys()
 }
 
 // Takes the edges in order, and joins those of their rows that have the same entry in `nodes`.
-fn add_clusters(edit found: Set<List<RowId>>, edges: [Edge], nodes: [NodeId?], limit: Int) {
-  var sets = UnionFind(), members: List<List<RowId>> = List.filled_by(nodes.size, row => [row])
+fn add_grown(edit found: Set<List<RowId>>, edges: [Edge], nodes: [NodeId?], limit: Int) {
+  var merger = Merger(List.filled_by(nodes.size, row => [row]))
   for edge in edges {
     var latest = Map<NodeId, RowId>()
     for row in edge.rows {
       node = nodes[row] else continue
-      (one, other) = (sets.find(row), sets.find(latest.get(node) else row))
+      (one, other) = (merger.root(row), merger.root(latest.get(node) else row))
       latest[node] = row
-      size = members[one].size + members[other].size
+      size = merger.rows(one).size + merger.rows(other).size
       if one == other or size > limit { continue }
 
-      // A larger cluster is only listed before it grows by a third or more.
+      // A larger group is only listed before it grows by a third or more.
       for part in [one, other] {
-        held = members[part].size
-        if 1 < held <= max(small_cluster, size * 3 / 4) { found.add(members[part].sorted()) }
+        held = merger.rows(part).size
+        if 1 < held <= max(small_group, size * 3 / 4) { found.add(merger.rows(part).sorted()) }
       }
 
-      var larger = replace(edit members[one], []), smaller = replace(edit members[other], [])
-      if larger.size < smaller.size { swap(edit larger, edit smaller) }
-      larger.append(smaller)
-      _ = sets.union(one, other)
-      members[sets.find(one)] = larger
+      merger.merge(one, other)
     }
   }
 
-  for rows in members {
+  for rows in merger.into_lists() {
     if rows.size > 1 { found.add(rows.sorted()) }
   }
 }

@@ -1,7 +1,7 @@
 // Searches for a placement with fewer crossings. It only proposes, and plan.accept decides.
 import parallel
 import ./budget
-import ./clusters
+import ./bundles
 import ./communities
 import ./crossings { exact_crossings }
 import ./groups
@@ -116,16 +116,16 @@ pub fn make_plan(
 fn starts(workload: Workload, graph: UsageGraph) -> List<Placement> {
   largest_node = workload.capacities.max() else return []
 
-  // Clusters grow until they fill a node, which suits groups that should share one. Communities
-  // stop at a group's boundary, so many of them can be packed without splitting any.
+  // The heaviest edges' bundles fill a node, which suits tenants that should share one. Communities
+  // stop at a tenant's boundary, so many of them can be packed without splitting any.
   innermost = communities.find(graph, largest_node)
   var found: List<Placement> = [
     workload.placement,
-    clusters.packed(workload, clusters.by_heaviest_edges(graph, largest_node)),
-    clusters.packed(workload, innermost),
+    bundles.packed(workload, bundles.by_heaviest_edges(graph, largest_node)),
+    bundles.packed(workload, innermost),
   ]
 
-  lined_up = clusters.packed(workload, lineup.pieces(graph, innermost, workload.capacities))
+  lined_up = bundles.packed(workload, lineup.pieces(graph, innermost, workload.capacities))
   left = F64(crossings.total(workload.transactions, lined_up))
   rivals = parallel.map(found, start => F64(crossings.total(workload.transactions, start)))
   if rivals.all(rival => left < clear_lead * rival) { found.push(lined_up) }

@@ -1,17 +1,23 @@
-// Proposes a placement from scratch: rows that are used together most are joined into clusters, and
-// each cluster goes to one node. This finds gains that need a whole group of rows to move at once.
+// Proposes a placement from scratch, by splitting the rows into bundles and packing those onto the
+// nodes. This finds gains that need many rows to move at once.
+//
+// A *bundle* is rows that are meant to share a node. Each row is in exactly one, unlike the groups
+// of groups.stet, which overlap. There are three ways to draw them:
+// - `by_heaviest_edges` grows a bundle until it fills a node.
+// - communities.stet stops where the rows stop being used mostly with each other.
+// - lineup.stet joins up those communities, and cuts them into one bundle for each node.
 import graph { UnionFind }
 import ./transaction { RowId }
 import ./usage { UsageGraph }
 import ./workload { NodeId, Placement, Workload }
 
 // Returns a placement that fits every node, given that the workload's own does. Each row has to be
-// in one cluster.
-pub fn packed(workload: Workload, clusters: [List<RowId>]) -> Placement {
+// in one bundle.
+pub fn packed(workload: Workload, bundles: [List<RowId>]) -> Placement {
   var placement = workload.placement, room = copy workload.capacities
-  for cluster in clusters.sorted_by(rows => -rows.size) {
-    // A cluster that fits nowhere spills over to other nodes.
-    var left = cluster[..]
+  for bundle in bundles.sorted_by(rows => -rows.size) {
+    // A bundle that fits nowhere spills over to other nodes.
+    var left = bundle[..]
     while not left.is_empty() {
       node = node_for(left, workload.placement, room)
       count = min(left.size, room[node])
@@ -26,7 +32,7 @@ pub fn packed(workload: Workload, clusters: [List<RowId>]) -> Placement {
   placement
 }
 
-// Joins the rows of each edge, heaviest edge first, unless the cluster would exceed `limit`.
+// Joins the rows of each edge, heaviest edge first, unless the bundle would exceed `limit`.
 pub fn by_heaviest_edges(usage_graph: UsageGraph, limit: Size) -> List<List<RowId>> {
   row_count = usage_graph.edges_of_row.size
   var sets = UnionFind(), sizes = List.filled(row_count, 1)
