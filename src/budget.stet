@@ -14,7 +14,7 @@ import ./unjam
 import ./usage { UsageGraph }
 import ./workload { Placement, Workload }
 
-// A step can make others worth taking, so the offers are drawn up again, up to this many times.
+// A change can make others worth taking, so the offers are drawn up again, up to this many times.
 const max_rounds = 2
 
 // An exchange visits the whole workload. They're tried a batch at a time, until the sizes that
@@ -57,7 +57,7 @@ fn best_of(candidates: [Candidate]) -> Candidate {
   candidates.min_by(each => each.rank()) else panic("there's always a candidate")
 }
 
-// The steps with the best rates needn't add up to the most, as when one move leaves too few for a
+// The changes with the best rates needn't add up to the most, as when one move leaves too few for a
 // pair. So this forces in an offer that was passed over, gives up other moves to pay for it, and
 // keeps the result if it's better.
 fn Search.exchanged(self, take best: Candidate) -> Candidate {
@@ -87,8 +87,8 @@ fn Search.exchanged(self, take best: Candidate) -> Candidate {
 }
 
 fn Search.forced(self, take draft: Draft, offer: Offer) -> Candidate? {
-  step = try draft.gather(@graph, @groups[offer.group], offer.to)
-  @completed(draft.layout, favored: Set.of(step.sources.keys()))
+  change = try draft.gather(@graph, @groups[offer.group], offer.to)
+  @completed(draft.layout, favored: Set.of(change.sources.keys()))
 }
 
 // Cuts the layout down to the limit, and spends any moves that are then left.

@@ -1,4 +1,4 @@
-// A placement that's built up in steps. Each brings some rows to one node, sends away as many of
+// A placement that's built up by changes. Each brings some rows to one node, sends away as many of
 // that node's as it must, and can be taken back.
 import ./layout { Layout }
 import ./plan
@@ -15,7 +15,7 @@ const few_edges = 64
 const max_asks = 64
 
 // `gain` is in crossings, and `cost` is how many more rows are away from their original nodes.
-pub type Step {
+pub type Change {
   pub readonly gain: Int = 0,
   pub readonly arrival_gain: Int = 0,  // The part of the gain from before any row made room.
   pub readonly cost: Int = 0,
@@ -82,7 +82,7 @@ pub fn Draft.cost(self, row: RowId, to: NodeId) -> Int {
 }
 
 // Returns none, and moves nothing, if it finds no way to make room.
-pub fn Draft.gather(edit self, graph: UsageGraph, rows: [RowId], to: NodeId) -> Step? {
+pub fn Draft.gather(edit self, graph: UsageGraph, rows: [RowId], to: NodeId) -> Change? {
   if rows.size > @layout.capacities[to] { return none }
 
   incoming = rows.filter(row => @layout.placement[row] != to)
@@ -90,22 +90,22 @@ pub fn Draft.gather(edit self, graph: UsageGraph, rows: [RowId], to: NodeId) -> 
   var is_free = @is_free[to] or vacated.any(node => @is_free[node])
   candidates = @likely_leavers(to, vacated, incoming.size - @layout.room[to], staying: rows)
 
-  var step = @arrive(graph, incoming, to)
+  var change = @arrive(graph, incoming, to)
   var exits = candidates.filter_map(row => @best_exit(graph, row, is_free))
   exits.sort_by(exit => (exit.gain, -exit.cost))
   while @layout.room[to] < 0 {
     exit = exits.pop() else {
-      @undo(graph, step)
+      @undo(graph, change)
       return none
     }
 
     // The rows that left before this one may have taken the room that it wanted.
     current = @best_exit(graph, exit.row, is_free) else continue
-    @extend(graph, edit step, current.row, current.to)
+    @extend(graph, edit change, current.row, current.to)
     is_free = true
   }
 
-  step
+  change
 }
 
 // A trade between these nodes wouldn't be jammed.
@@ -115,35 +115,35 @@ pub fn Draft.can_trade(self, one: NodeId, other: NodeId) -> Bool {
 
 // Each set of rows has to be on one node, and the two nodes have to be able to trade, and end
 // within their capacities.
-pub fn Draft.trade(edit self, graph: UsageGraph, rows: [RowId], leaving: [RowId]) -> Step {
+pub fn Draft.trade(edit self, graph: UsageGraph, rows: [RowId], leaving: [RowId]) -> Change {
   (from, to) = (@layout.placement[rows[0]], @layout.placement[leaving[0]])
-  var step = @arrive(graph, rows, to)
-  for row in leaving { @extend(graph, edit step, row, from) }
-  step
+  var change = @arrive(graph, rows, to)
+  for row in leaving { @extend(graph, edit change, row, from) }
+  change
 }
 
-fn Draft.arrive(edit self, graph: UsageGraph, rows: [RowId], to: NodeId) -> Step {
-  var step = Step {}
-  for row in rows { @extend(graph, edit step, row, to) }
-  step.arrival_gain = step.gain
-  step
+fn Draft.arrive(edit self, graph: UsageGraph, rows: [RowId], to: NodeId) -> Change {
+  var change = Change {}
+  for row in rows { @extend(graph, edit change, row, to) }
+  change.arrival_gain = change.gain
+  change
 }
 
-pub fn Draft.undo(edit self, graph: UsageGraph, step: Step) {
-  for row, source in step.sources { @move(graph, row, source) }
+pub fn Draft.undo(edit self, graph: UsageGraph, change: Change) {
+  for row, source in change.sources { @move(graph, row, source) }
 }
 
-pub fn Draft.keep(edit self, step: Step) {
-  for row, source in step.sources {
+pub fn Draft.keep(edit self, change: Change) {
+  for row, source in change.sources {
     @is_free[source] = true
     @is_free[@layout.placement[row]] = true
   }
 }
 
-fn Draft.extend(edit self, graph: UsageGraph, edit step: Step, row: RowId, to: NodeId) {
-  step.gain += @layout.gain(graph, row, to)
-  step.cost += @cost(row, to)
-  step.sources[row] = @layout.placement[row]
+fn Draft.extend(edit self, graph: UsageGraph, edit change: Change, row: RowId, to: NodeId) {
+  change.gain += @layout.gain(graph, row, to)
+  change.cost += @cost(row, to)
+  change.sources[row] = @layout.placement[row]
   @move(graph, row, to)
 }
 
@@ -188,7 +188,7 @@ fn Draft.likely_leavers(
   found.difference(Set.of(staying)).keys()
 }
 
-// Unless the step `is_free` already, the row has to join it to a node that is.
+// Unless the change `is_free` already, the row has to join it to a node that is.
 fn Draft.best_exit(edit self, graph: UsageGraph, row: RowId, is_free: Bool) -> Exit? {
   if graph.edges_of_row[row].size > few_edges { @asks[row] += 1 }
   var also: List<NodeId> = [@original[row]]

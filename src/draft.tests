@@ -32,7 +32,7 @@ test "the row with the most to gain makes room, and goes where that won't jam" {
   expect gathered(sample, [3, 4], to: 2) == sample.placement
 }
 
-test "with no extra room, a first step never jams" (seed: u32) {
+test "with no extra room, a first change never jams" (seed: u32) {
   var rng = random.new(seed)
   sample = samples.crowded_workload(edit rng)
   placement =
@@ -40,30 +40,30 @@ test "with no extra room, a first step never jams" (seed: u32) {
   expect plain_jams.jammed_rows(sample, placement) == []
 }
 
-// Expects that the step took the draft from `before` to a placement that fits and has the rows on
-// `to`, and that it knows its gain and its cost. If there's no step, nothing may have moved.
+// Expects that the change took the draft from `before` to a placement that fits and has the rows on
+// `to`, and that it knows its gain and its cost. If there's no change, nothing may have moved.
 pub fn expect_gathered(
   sample: Workload,
   before: Placement,
   draft: Draft,
   rows: [RowId],
   to: NodeId,
-  taken: Step?,
+  taken: Change?,
 ) {
   after = draft.layout.placement
   expect draft.moved == samples.moves_to(sample, after).size
-  step = taken else {
+  change = taken else {
     expect after == before
     return
   }
 
   expect rows.all(row => after[row] == to) and draft.layout.room.all(room => room >= 0)
-  expect step.gain
+  expect change.gain
     == crossings.total(sample.transactions, before) - crossings.total(sample.transactions, after)
-  expect step.cost == draft.moved - samples.moves_to(sample, before).size
+  expect change.cost == draft.moved - samples.moves_to(sample, before).size
 }
 
-test "a step fits, knows its gain and its cost, and can be taken back" (seed: u32) {
+test "a change fits, knows its gain and its cost, and can be taken back" (seed: u32) {
   var rng = random.new(seed)
   sample = samples.crowded_workload(edit rng)
   graph = UsageGraph.of(sample)
@@ -72,8 +72,8 @@ test "a step fits, knows its gain and its cost, and can be taken back" (seed: u3
     (before, to) = (draft.layout.placement, rng.below(sample.capacities.size))
     taken = draft.gather(graph, transaction.rows, to)
     expect_gathered(sample, before, draft, transaction.rows, to, taken)
-    if taken is some(step) and rng.below(2) == 0 {
-      draft.undo(graph, step)
+    if taken is some(change) and rng.below(2) == 0 {
+      draft.undo(graph, change)
       expect draft.layout.placement == before
     }
   }

@@ -1,4 +1,4 @@
-// Spends the moves that a limit leaves on the steps that save the most crossings for each move.
+// Spends the moves that a limit leaves on the changes that save the most crossings for each move.
 import parallel
 import ./crossings
 import ./draft { Draft }
@@ -12,7 +12,7 @@ import ./workload { NodeId }
 // A group is offered this many of its best nodes that have room, and as many that haven't.
 const nodes_to_try = 3
 
-// A step may be taken out of turn if it has this much of the rate that it was queued with. That
+// A change may be taken out of turn if it has this much of the rate that it was queued with. That
 // limits how often it's tried.
 const near_enough = 0.95
 
@@ -86,26 +86,26 @@ pub fn on_best_offers(
       continue
     }
 
-    step = market.gather(edit draft, rows, offer.to, max_moves - draft.moved) else continue
-    if step.gain <= 0 or draft.moved > max_moves {
-      draft.undo(graph, step)
+    change = market.gather(edit draft, rows, offer.to, max_moves - draft.moved) else continue
+    if change.gain <= 0 or draft.moved > max_moves {
+      draft.undo(graph, change)
       continue
     }
 
     actual = Offer {
       ..offer,
-      gain: step.gain,
-      cost: step.cost,
-      rate: rate_of(step.gain, step.cost),
+      gain: change.gain,
+      cost: change.cost,
+      rate: rate_of(change.gain, change.cost),
     }
 
     if actual.rate < near_enough * offer.rate
         and queue.peek() is some(next)
         and is_better(next, actual) {
-      draft.undo(graph, step)
+      draft.undo(graph, change)
       queue.push(actual, is_better)
     } else {
-      draft.keep(step)
+      draft.keep(change)
       has_gained = true
     }
   }

@@ -1,6 +1,6 @@
 // Makes room for a group of rows by sending another whole group the other way. Rows that leave one
 // at a time would split their groups, which can cost more than the trade gains.
-import ./draft { Draft, Step }
+import ./draft { Draft, Change }
 import ./transaction { RowId }
 import ./usage { UsageGraph }
 import ./workload { NodeId }
@@ -71,7 +71,7 @@ pub fn Market.gather(
   rows: [RowId],
   to: NodeId,
   max_cost: Int,
-) -> Step? {
+) -> Change? {
   routes = @routes_back(draft, rows, to, max_cost)
   singly = try draft.gather(@graph, rows, to)
   to_beat = max(singly.gain, 0) - singly.arrival_gain
@@ -145,11 +145,11 @@ fn Market.best_partner(
     }
 
     asked.push((route, partner))
-    step = draft.trade(@graph, rows, leaving)
-    draft.undo(@graph, step)
-    if step.gain - step.arrival_gain > most {
+    change = draft.trade(@graph, rows, leaving)
+    draft.undo(@graph, change)
+    if change.gain - change.arrival_gain > most {
       best = partner.group
-      most = step.gain - step.arrival_gain
+      most = change.gain - change.arrival_gain
     }
   }
 

@@ -4,7 +4,7 @@ import ./groups
 import ./plain_jams
 import ./samples
 
-test "a step fits and knows its gain and its cost, and a first one never jams" (seed: u32) {
+test "a change fits and knows its gain and its cost, and a first one never jams" (seed: u32) {
   var rng = random.new(seed)
   sample = samples.crowded_workload(edit rng)
   graph = UsageGraph.of(sample)
@@ -14,8 +14,8 @@ test "a step fits and knows its gain and its cost, and a first one never jams" (
   var market = Market(draft, graph, found)
   for rows in reverse found {
     (before, moved, to) = (draft.layout.placement, draft.moved, rng.below(sample.capacities.size))
-    step = market.gather(edit draft, rows, to, max_cost: 9)
-    expect_gathered(sample, before, draft, rows, to, step)
+    change = market.gather(edit draft, rows, to, max_cost: 9)
+    expect_gathered(sample, before, draft, rows, to, change)
     if extra_room == 0 and moved == 0 {
       expect plain_jams.jammed_rows(sample, draft.layout.placement) == []
     }
