@@ -3,6 +3,9 @@ import ./crossings
 import ./plain_jams
 import ./plain_waste
 import ./samples
+import ./refine
+import ./transaction { RowId }
+import ./workload { NodeId }
 
 fn planned(text: Str) -> Placement? { make_plan(workload.parse(text)).accepted?.placement }
 
@@ -21,11 +24,6 @@ test "there's no plan if no node has room, or nothing crosses" {
 
 test "two full nodes trade rows" {
   expect planned("node east 2\nnode west 2\n{pair}\nrow cy east 0\nrow di west 0") == [1, 1, 0, 0]
-}
-
-test "a row goes back if its move gains nothing" {
-  sample = workload.parse("node east 2\nnode west 3\n{pair}\nrow cy east 0")
-  expect refined(sample, UsageGraph.of(sample), start: [1, 1, 1]) == [1, 1, 0]
 }
 
 test "whenever one move would help, there's a plan" (seed: u32) {
@@ -66,7 +64,8 @@ test "no plan has a wasted move, and nor has any placement that's proposed" (see
   var rng = random.new(seed)
   for _ in 0..20 {
     sample = samples.small_workload(edit rng)
-    proposed = refined(sample, UsageGraph.of(sample), samples.random_placement(edit rng, sample))
+    proposed =
+      refine.refined(sample, UsageGraph.of(sample), samples.random_placement(edit rng, sample))
     expect plain_waste.needless_moves(sample, proposed) == []
     expect plain_waste.relays(sample, proposed) == []
 
