@@ -3,6 +3,7 @@ import parallel
 import ./crossings
 import ./draft { Draft }
 import ./groups
+import ./jams
 import ./layout { Layout }
 import ./plan { MaxMoves }
 import ./room { ExtraRoom }
@@ -125,6 +126,6 @@ fn Search.draft_of(self, placement: Placement) -> Draft {
 
 fn Search.tidied(self, take layout: Layout) -> Placement {
   tidy.remove_waste(edit layout, @graph, @workload.placement)
-  if @extra_room != 0 { return layout.placement }
+  if not jams.can_jam(@extra_room) { return layout.placement }
   unjam.by_detours(@workload, @graph, @groups, layout)
 }

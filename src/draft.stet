@@ -1,5 +1,6 @@
 // A placement that's built up by changes. Each brings some rows to one node, sends away as many of
 // that node's as it must, and can be taken back.
+import ./jams
 import ./layout { Layout }
 import ./plan
 import ./room { ExtraRoom }
@@ -30,7 +31,10 @@ pub type Draft {
   pub readonly moved: Int,  // How many rows are away from their original nodes.
   original: Placement,
   with_room: Set<NodeId>,
-  is_free: List<Bool>,  // For each node, whether the moves that are joined to it can't be jammed.
+
+  // For each node, whether moves that are joined to it are safe from a jam. With no extra room, it
+  // has to have a free place, or a part in the moves so far, which have no jam.
+  is_jam_safe: List<Bool>,
 
   // The rows that could go from one node to another, or to any other, with the most willing last.
   leavers: Map<(NodeId, NodeId?), List<RowId>>,
@@ -45,10 +49,10 @@ pub fn Draft.new(
   extra_room: ExtraRoom?,
 ) -> Draft {
   moves = plan.moves_between(original, layout.placement)
-  var is_free = layout.room.map(room => extra_room != 0 or room > 0)
+  var is_jam_safe = layout.room.map(room => not jams.can_jam(extra_room) or room > 0)
   for move in moves {
-    is_free[move.from] = true
-    is_free[move.to] = true
+    is_jam_safe[move.from] = true
+    is_jam_safe[move.to] = true
   }
 
   nodes = List.filled_by(layout.room.size, node => NodeId(node))
@@ -56,7 +60,7 @@ pub fn Draft.new(
     moved: moves.size,
     original,
     with_room: Set.of(nodes.filter(node => layout.room[node] > 0)),
-    is_free,
+    is_jam_safe,
     leavers: leavers_of(layout, graph),
     asks: List.filled(original.size, 0),
     layout,
@@ -87,11 +91,11 @@ pub fn Draft.gather(edit self, graph: UsageGraph, rows: [RowId], to: NodeId) -> 
 
   incoming = rows.filter(row => @layout.placement[row] != to)
   vacated = Set.of(incoming.map(row => @layout.placement[row])).keys()
-  var is_free = @is_free[to] or vacated.any(node => @is_free[node])
+  var is_jam_safe = @is_jam_safe[to] or vacated.any(node => @is_jam_safe[node])
   candidates = @likely_leavers(to, vacated, incoming.size - @layout.room[to], staying: rows)
 
   var change = @arrive(graph, incoming, to)
-  var exits = candidates.filter_map(row => @best_exit(graph, row, is_free))
+  var exits = candidates.filter_map(row => @best_exit(graph, row, is_jam_safe))
   exits.sort_by(exit => (exit.gain, -exit.cost))
   while @layout.room[to] < 0 {
     exit = exits.pop() else {
@@ -100,9 +104,9 @@ pub fn Draft.gather(edit self, graph: UsageGraph, rows: [RowId], to: NodeId) -> 
     }
 
     // The rows that left before this one may have taken the room that it wanted.
-    current = @best_exit(graph, exit.row, is_free) else continue
+    current = @best_exit(graph, exit.row, is_jam_safe) else continue
     @extend(graph, edit change, current.row, current.to)
-    is_free = true
+    is_jam_safe = true
   }
 
   change
@@ -110,7 +114,7 @@ pub fn Draft.gather(edit self, graph: UsageGraph, rows: [RowId], to: NodeId) -> 
 
 // A trade between these nodes wouldn't be jammed.
 pub fn Draft.can_trade(self, one: NodeId, other: NodeId) -> Bool {
-  one != other and (@is_free[one] or @is_free[other])
+  one != other and (@is_jam_safe[one] or @is_jam_safe[other])
 }
 
 // Each set of rows has to be on one node, and the two nodes have to be able to trade, and end
@@ -135,8 +139,8 @@ pub fn Draft.undo(edit self, graph: UsageGraph, change: Change) {
 
 pub fn Draft.keep(edit self, change: Change) {
   for row, source in change.sources {
-    @is_free[source] = true
-    @is_free[@layout.placement[row]] = true
+    @is_jam_safe[source] = true
+    @is_jam_safe[@layout.placement[row]] = true
   }
 }
 
@@ -188,18 +192,18 @@ fn Draft.likely_leavers(
   found.difference(Set.of(staying)).keys()
 }
 
-// Unless the change `is_free` already, the row has to join it to a node that is.
-fn Draft.best_exit(edit self, graph: UsageGraph, row: RowId, is_free: Bool) -> Exit? {
+// Unless the change `is_jam_safe` already, the row has to join it to a node that is.
+fn Draft.best_exit(edit self, graph: UsageGraph, row: RowId, is_jam_safe: Bool) -> Exit? {
   if graph.edges_of_row[row].size > few_edges { @asks[row] += 1 }
   var also: List<NodeId> = [@original[row]]
   for node in @with_room {
     also.push(node)
-    if is_free or @is_free[node] { break }
+    if is_jam_safe or @is_jam_safe[node] { break }
   }
 
   savings = @layout.savings_with_room(graph, row, also)
-  nodes =
-    savings.by_node.keys().filter(node => @layout.room[node] > 0 and (is_free or @is_free[node]))
+  nodes = savings.by_node.keys()
+    .filter(node => @layout.room[node] > 0 and (is_jam_safe or @is_jam_safe[node]))
   exits = nodes.map(to => Exit { row, to, gain: savings.gain(to), cost: @cost(row, to) })
   exits.max_by(exit => (exit.gain, -exit.cost))
 }

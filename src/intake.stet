@@ -57,7 +57,7 @@ pub fn for_nodes(workload: Workload, moves: [Move], extra_room: ExtraRoom) -> Ma
   intakes
 }
 
-// Follows the moves out from the nodes that end with room, which reaches all but jammed groups. In
+// Follows the moves out from the nodes that end with room, which reaches all but those in jams. In
 // reverse postorder, only a move that closes a ring is no exit, so nothing else holds a row back.
 fn rank_nodes(moves: [Move], ends_full: [Bool]) -> Map<NodeId, Int> {
   var targets = List.filled(ends_full.size, List<Int>()), starts = List<Int>()

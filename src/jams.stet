@@ -1,8 +1,13 @@
-// Finds the moves that can't be made without extra room. Nodes that moves join form a group, and a
-// group is jammed if all its nodes start full, since no row could go first.
+// Finds the moves that can't be made without extra room. Take a move, and all the nodes that moves
+// join to it, in either direction. They're a *jam* if they all start full, since no row could go
+// first. unjam.stet says how the planner avoids those.
 import ./plan
+import ./room { ExtraRoom }
 import ./transaction { RowId }
 import ./workload { NodeId, Workload }
+
+// With even one row of extra room, or no limit, a full node can take a row before it sends one.
+pub fn can_jam(extra_room: ExtraRoom?) -> Bool { extra_room == 0 }
 
 // These nodes all start full, and no move joins one of them to a node outside.
 pub spec fn is_sealed(nodes: Set<NodeId>, workload: Workload, placement: [NodeId]) -> Bool {
@@ -14,7 +19,7 @@ pub spec fn is_sealed(nodes: Set<NodeId>, workload: Workload, placement: [NodeId
     }
 }
 
-// The row moves within a jammed group.
+// The row moves within a jam.
 pub spec fn is_jammed(workload: Workload, placement: [NodeId], row: RowId) -> Bool {
   from = workload.placement.get(row) else return false
   placement.get(row) != from

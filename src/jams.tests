@@ -12,7 +12,7 @@ test jammed_among_four {
   [1, 0, 2, 3] => [0, 1]
   [1, 2, 0, 3] => [0, 1, 2]
   [1, 2, 3, 0] => []
-  [1, 0, 3, 3] => [0, 1]  // Room in another group doesn't help.
+  [1, 0, 3, 3] => [0, 1]  // Room that no move joins to them doesn't help.
 }
 
 test "the jammed rows are those of the plain model" (seed: u32) {

@@ -70,7 +70,7 @@ test "with no extra room, a jammed trade isn't run" with scenarios {
   })
 }
 
-test "with no extra room, a plan leaves out the moves of a jammed group" with scenarios {
+test "with no extra room, a plan leaves out the moves of a jam" with scenarios {
   with_tool(() => {
     input = """
       node east 3

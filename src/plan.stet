@@ -44,6 +44,8 @@ pub fn accept(
 ) -> Plan? {
   spec before = exact_crossings(workload.transactions, workload.placement)
   spec after = exact_crossings(workload.transactions, proposed)
+
+  // A jam only matters with no extra room. That's spelled out here, so that it checks jams.can_jam.
   claim (result is not none)
     == (proposed.size == workload.placement.size
       and is_within_capacity(proposed, workload.capacities)
@@ -69,7 +71,9 @@ pub fn accept(
   if crossings_after >= crossings_before { return none }
   if waste.has_needless_move(workload, proposed) { return none }
   if waste.relays_a_lone_row(workload, proposed) { return none }
-  if extra_room == 0 and not jams.jammed_rows(workload, proposed).is_empty() { return none }
+  if jams.can_jam(extra_room) and not jams.jammed_rows(workload, proposed).is_empty() {
+    return none
+  }
 
   moves = moves_between(workload.placement, proposed)
   if max_moves is some(most) and moves.size > most { return none }

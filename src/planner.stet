@@ -4,14 +4,11 @@ import ./budget
 import ./bundles
 import ./communities
 import ./crossings { exact_crossings }
-import ./groups
 import ./jams
-import ./layout { Layout }
 import ./lineup
 import ./plan { MaxMoves, Plan }
 import ./refine
 import ./room { ExtraRoom }
-import ./tidy
 import ./unjam
 import ./usage { UsageGraph }
 import ./waste
@@ -75,13 +72,11 @@ pub fn make_plan(
       best_plan(workload, [budget.propose(workload, graph, proposals, none, most)], none, most)
   }
 
-  if extra_room != 0 { return Choice.of(with_room, with_room, whole: usual) }
+  if not jams.can_jam(extra_room) { return Choice.of(with_room, with_room, whole: usual) }
 
   var whole: Plan? = usual
   if has_jam(workload, usual) {
-    unjammed = parallel.map(proposals, proposed => unjammed_versions(workload, graph, proposed))
-    whole =
-      best_plan(workload, unjammed.join([]) + detoured(workload, graph, proposals), extra_room)
+    whole = best_plan(workload, unjam.alternatives(workload, graph, proposals), extra_room)
   }
 
   if max_moves is some(most) and whole is some(too_long) and too_long.moves.size > most {
@@ -130,27 +125,4 @@ fn best_plan(
 ) -> Plan? {
   plans = proposals.filter_map(proposed => plan.accept(workload, proposed, extra_room, max_moves))
   plans.min_by(each => (each.crossings_after, each.moves.size))
-}
-
-// A row whose trade is jammed may still gain on a node that has room. So the search goes on from
-// what's left of the proposal, but without trades, which would jam it again.
-fn unjammed_versions(
-  workload: Workload,
-  graph: UsageGraph,
-  proposed: Placement,
-) -> List<Placement> {
-  kept = tidy.without_jams(workload, graph, proposed)
-  [kept, tidy.without_jams(workload, graph, refine.refined(workload, graph, kept, trades: 0))]
-}
-
-// The proposals with their jammed groups joined to a node that has room, where that pays.
-fn detoured(workload: Workload, graph: UsageGraph, proposals: [Placement]) -> List<Placement> {
-  parallel.map(proposals, proposed => {
-    layout = Layout(graph, proposed, workload.capacities)
-    most_room = layout.room.max() else panic("a jam has nodes")
-    if most_room == 0 { return workload.placement }
-
-    found = groups.find(graph, workload.placement, [proposed], limit: most_room)
-    unjam.by_detours(workload, graph, found, layout)
-  })
 }

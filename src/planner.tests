@@ -104,23 +104,6 @@ test "only a jam with no extra room changes the plan, and the other moves' gain 
   }
 }
 
-test "a row whose trade is jammed goes to its second choice, which has room" {
-  sample = workload.parse("""
-    node east 2
-    node west 1
-    node north 2
-    row ann east 0
-    row al east 0
-    row bo west 0
-    row cy north 0
-    txn read ann; read bo
-    txn read ann; read bo
-    txn read bo; read cy
-    """)
-  expect unjammed_versions(sample, UsageGraph.of(sample), [0, 1, 0, 2])
-    == [[0, 0, 1, 2], [0, 0, 2, 2]]
-}
-
 fn crossings_left(sample: Workload, choice: Choice) -> Int {
   crossings.total(sample.transactions, choice.accepted?.placement else sample.placement)
 }

@@ -1,9 +1,8 @@
-// Takes the wasted or the jammed moves out of a placement, without overfilling a node.
-import ./jams
+// Takes the wasted moves out of a placement, without overfilling a node.
 import ./layout { Layout }
 import ./transaction { RowId }
 import ./usage { UsageGraph }
-import ./workload { NodeId, Placement, Workload }
+import ./workload { NodeId, Placement }
 
 // This never adds a crossing.
 pub fn remove_waste(edit layout: Layout, graph: UsageGraph, original: Placement) {
@@ -105,17 +104,4 @@ fn undo_if_needless(
   layout.move(graph, row, home)
   agenda.add(:node(away), 1)
   for edge in graph.edges_of_row[row] { agenda.add(:edge(edge), graph.edges[edge].rows.size) }
-}
-
-// Leaving out a jammed group's moves can make others needless, and leaving out one of those can cut
-// a group off from its only room.
-pub fn without_jams(workload: Workload, graph: UsageGraph, proposed: Placement) -> Placement {
-  var layout = Layout(graph, proposed, workload.capacities)
-  loop {
-    jammed = jams.jammed_rows(workload, layout.placement)
-    if jammed.is_empty() { return layout.placement }
-
-    for row in jammed { layout.move(graph, row, workload.placement[row]) }
-    remove_waste(edit layout, graph, workload.placement)
-  }
 }

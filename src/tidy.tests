@@ -4,7 +4,6 @@ import ./plain_waste
 import ./samples { reading }
 import ./transaction { Transaction }
 import ./workload { Workload }
-import ./jams
 
 fn without_waste(sample: Workload, start: Placement) -> Placement {
   graph = UsageGraph.of(sample)
@@ -50,18 +49,4 @@ test "a long chain of rows that make room for each other goes back quickly" {
   placement = List.filled_by(chain, row => Size(row + 1))
   sample = Workload { capacities: List.filled(chain + 1, Size(1)), placement }
   expect without_waste(sample, start: List.filled_by(chain, row => row)) == placement
-}
-
-// Rows 0 and 1 trade, and so do 2 and 3. Row 4 takes the only room, which brings it to row 5. That
-// gains nothing once row 0 is back with row 6.
-test "a group that's jammed by leaving out another's moves is left out too" {
-  sample = Workload {
-    capacities: [2, 1, 2, 1, 2],
-    placement: [0, 1, 2, 3, 2, 4, 0],
-    transactions: [samples.reading([0, 4, 5, 6])],
-  }
-
-  proposed: Placement = [1, 0, 3, 2, 4, 4, 0]
-  expect jams.jammed_rows(sample, proposed) == [0, 1]
-  expect without_jams(sample, UsageGraph.of(sample), proposed) == sample.placement
 }

@@ -1,9 +1,20 @@
-// Rescues a jammed group's moves by a detour: a row that was to move within the group, or a cluster
-// of them, goes to a node with room instead. That takes no more moves, and leaves the group the
-// free place that its other moves need.
+// Gets the jams out of the planner's proposals. jams.stet says what a jam is, and plan.accept
+// refuses any that's left, so a slip here can only cost crossings.
+//
+// There are two cures:
+// - `by_detours` sends one of a jam's moving rows, or a group of them, to a node with room instead.
+//   That takes no more moves, and leaves the free place that the jam's other moves need.
+// - `by_leaving_out` drops a jam's moves. That always works, so `by_detours` falls back on it.
+//
+// If the whole plan has a jam, the planner picks from `alternatives`, which tries both cures. Under
+// a limit on moves, budget.stet passes each candidate through `by_detours`, and its Draft steers
+// away from changes that would start a jam, since curing those would waste some of the moves.
 import graph { UnionFind }
+import parallel
+import ./groups
 import ./jams
 import ./layout { Layout }
+import ./refine
 import ./tidy
 import ./transaction { RowId }
 import ./usage { UsageGraph }
@@ -15,7 +26,7 @@ const max_rounds = 4
 // How many of the detours from each node are tried, to find one that makes no other move needless.
 const detours_to_try = 4
 
-// A jammed group's moving rows by the node that they left, and the sets of them that could make a
+// A jam's moving rows by the node that they left, and the groups of them that could make a
 // detour, by the node that they were to go to.
 type Jam {
   leavers: Map<NodeId, List<RowId>> = Map(),
@@ -24,9 +35,52 @@ type Jam {
 
 data Detour { rows: List<RowId>, vacated: NodeId, to: NodeId, gain: Int }
 
+// Placements with no jam, of which each keeps what it can of one proposal's gain.
+pub fn alternatives(
+  workload: Workload,
+  usage_graph: UsageGraph,
+  proposals: [Placement],
+) -> List<Placement> {
+  shortened = parallel.map(proposals, each => left_out_and_refined(workload, usage_graph, each))
+  shortened.join([]) + parallel.map(proposals, each => detoured(workload, usage_graph, each))
+}
+
+// A row whose trade is jammed may still gain on a node that has room. So the search goes on from
+// what's left of the proposal, but without trades, which would jam it again.
+fn left_out_and_refined(
+  workload: Workload,
+  usage_graph: UsageGraph,
+  proposed: Placement,
+) -> List<Placement> {
+  kept = by_leaving_out(workload, usage_graph, proposed)
+  improved = refine.refined(workload, usage_graph, kept, trades: 0)
+  [kept, by_leaving_out(workload, usage_graph, improved)]
+}
+
+fn detoured(workload: Workload, usage_graph: UsageGraph, proposed: Placement) -> Placement {
+  layout = Layout(usage_graph, proposed, workload.capacities)
+  most_room = layout.room.max() else panic("a jam has nodes")
+  if most_room == 0 { return workload.placement }
+
+  found = groups.find(usage_graph, workload.placement, [proposed], limit: most_room)
+  by_detours(workload, usage_graph, found, layout)
+}
+
+// Leaving out a jam's moves can make others needless, and leaving out one of those can cut more
+// nodes off from their only room.
+fn by_leaving_out(workload: Workload, usage_graph: UsageGraph, proposed: Placement) -> Placement {
+  var layout = Layout(usage_graph, proposed, workload.capacities)
+  loop {
+    jammed = jams.jammed_rows(workload, layout.placement)
+    if jammed.is_empty() { return layout.placement }
+
+    for row in jammed { layout.move(usage_graph, row, workload.placement[row]) }
+    tidy.remove_waste(edit layout, usage_graph, workload.placement)
+  }
+}
+
 // The layout has to fit and waste no move. So does the result, which has no jam, since any that
-// isn't worth a detour is left out. `groups` are the sets of rows that may be worth moving
-// together.
+// isn't worth a detour is left out. Each detour is made by one of the `groups`.
 pub fn by_detours(
   workload: Workload,
   usage_graph: UsageGraph,
@@ -60,7 +114,7 @@ pub fn by_detours(
     tidy.remove_waste(edit layout, usage_graph, workload.placement)
   }
 
-  tidy.without_jams(workload, usage_graph, layout.placement)
+  by_leaving_out(workload, usage_graph, layout.placement)
 }
 
 fn separated(
@@ -92,9 +146,9 @@ fn separated(
 fn Jam.best_detour(self, edit layout: Layout, usage_graph: UsageGraph, spare: NodeId) -> Detour? {
   at_stake = @gain(edit layout, usage_graph)
   var likeliest = List<Detour>()
-  for vacated, sets in @arrivals {
+  for vacated, arriving in @arrivals {
     var detours = List<Detour>()
-    for rows in sets {
+    for rows in arriving {
       gains = layout.joint_gains(usage_graph, rows, also: spare)
       fitting = gains.keys().filter(node => layout.room[node] >= rows.size)
       to = fitting.max_by(node => gains[node]) else continue

@@ -13,7 +13,7 @@ fn rescued(sample: Workload, proposed: Placement) -> Placement {
 }
 
 // Rows 1 and 2 trade, and so do 4 and 5. Rows 1 and 4 are lone.
-test "one free place is passed on from one jammed group to the next" {
+test "one free place is passed on from one jam to the next" {
   sample = Workload {
     capacities: [2, 1, 2, 1, 1],
     placement: [0, 0, 1, 2, 2, 3],
@@ -45,4 +45,35 @@ test "the result fits, moves no other row, and has no wasted or jammed move" (se
   expect plain_waste.needless_moves(sample, placement) == []
   expect plain_waste.relays(sample, placement) == []
   expect plain_jams.jammed_rows(sample, placement) == []
+}
+
+test "a row whose trade is jammed goes to its second choice, which has room" {
+  sample = workload.parse("""
+    node east 2
+    node west 1
+    node north 2
+    row ann east 0
+    row al east 0
+    row bo west 0
+    row cy north 0
+    txn read ann; read bo
+    txn read ann; read bo
+    txn read bo; read cy
+    """)
+  expect left_out_and_refined(sample, UsageGraph.of(sample), [0, 1, 0, 2])
+    == [[0, 0, 1, 2], [0, 0, 2, 2]]
+}
+
+// Rows 0 and 1 trade, and so do 2 and 3. Row 4 takes the only room, which brings it to row 5. That
+// gains nothing once row 0 is back with row 6.
+test "a jam that comes of leaving out another's moves is left out too" {
+  sample = Workload {
+    capacities: [2, 1, 2, 1, 2],
+    placement: [0, 1, 2, 3, 2, 4, 0],
+    transactions: [reading([0, 4, 5, 6])],
+  }
+
+  proposed: Placement = [1, 0, 3, 2, 4, 4, 0]
+  expect jams.jammed_rows(sample, proposed) == [0, 1]
+  expect by_leaving_out(sample, UsageGraph.of(sample), proposed) == sample.placement
 }
