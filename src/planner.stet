@@ -1,4 +1,8 @@
 // Searches for a placement with fewer crossings. It only proposes, and plan.accept decides.
+//
+// A few starts are each refined into a proposal, and the best of those is the *whole* plan. If that
+// has too many moves, budget.stet cuts it down. Those two are the *usual* plans, which may have
+// jams. With no extra room, each one that does is replaced, with the help of unjam.stet.
 import parallel
 import ./budget
 import ./bundles
@@ -24,18 +28,14 @@ pub data Choice {
   crossings_unlimited: Int? = none,  // What no limit on moves would leave, if that's fewer.
 }
 
-fn Choice.of(accepted: Plan?, with_room: Plan?, whole: Plan?) -> Choice {
-  Choice {
-    accepted,
-    crossings_with_room: crossings_if_fewer(with_room, than: accepted),
-    crossings_unlimited: crossings_if_fewer(whole, than: accepted),
-  }
-}
+// The plan with no limit on moves, and the plan within the limit, which may be the same.
+type Plans { whole: Plan?, limited: Plan? }
 
-fn crossings_if_fewer(other: Plan?, than: Plan?) -> Int? {
-  rival = try other
-  left = than?.crossings_after else rival.crossings_before
-  if rival.crossings_after < left { rival.crossings_after } else { none }
+type Planner {
+  workload: read Workload,
+  graph: UsageGraph,
+  proposals: List<Placement>,
+  max_moves: MaxMoves?,
 }
 
 pub fn make_plan(
@@ -65,32 +65,20 @@ pub fn make_plan(
 
   graph = UsageGraph.of(workload)
   proposals = parallel.map(starts(workload, graph), start => refine.refined(workload, graph, start))
-  usual = best_plan(workload, proposals, none) else return Choice { accepted: none }
-  var with_room: Plan? = usual
-  if max_moves is some(most) and usual.moves.size > most {
-    with_room =
-      best_plan(workload, [budget.propose(workload, graph, proposals, none, most)], none, most)
+  planner = Planner { workload, graph, proposals, max_moves }
+  usual = planner.usual_plans()
+  plans = if jams.can_jam(extra_room) { planner.plans_without_jams(usual) } else { usual }
+  Choice {
+    accepted: plans.limited,
+    crossings_with_room: crossings_if_fewer(usual.limited, than: plans.limited),
+    crossings_unlimited: crossings_if_fewer(plans.whole, than: plans.limited),
   }
+}
 
-  if not jams.can_jam(extra_room) { return Choice.of(with_room, with_room, whole: usual) }
-
-  var whole: Plan? = usual
-  if has_jam(workload, usual) {
-    whole = best_plan(workload, unjam.alternatives(workload, graph, proposals), extra_room)
-  }
-
-  if max_moves is some(most) and whole is some(too_long) and too_long.moves.size > most {
-    var accepted = with_room
-    if with_room is some(limited) and has_jam(workload, limited) {
-      tight =
-        budget.propose(workload, graph, [limited.placement, too_long.placement], extra_room, most)
-      accepted = best_plan(workload, [tight], extra_room, most)
-    }
-
-    return Choice.of(accepted, with_room, whole)
-  }
-
-  Choice.of(whole, with_room, whole)
+fn crossings_if_fewer(other: Plan?, than: Plan?) -> Int? {
+  rival = try other
+  left = than?.crossings_after else rival.crossings_before
+  if rival.crossings_after < left { rival.crossings_after } else { none }
 }
 
 // The placements that the search sets out from.
@@ -113,16 +101,53 @@ fn starts(workload: Workload, graph: UsageGraph) -> List<Placement> {
   found
 }
 
-fn has_jam(workload: Workload, chosen: Plan) -> Bool {
-  not jams.jammed_rows(workload, chosen.placement).is_empty()
+fn Planner.usual_plans(self) -> Plans {
+  whole = @best_plan(@proposals, extra_room: none)
+  most = @limit_broken_by(whole) else return Plans { whole, limited: whole }
+  Plans { whole, limited: @cut_down(@proposals, extra_room: none, most) }
 }
 
-fn best_plan(
-  workload: Workload,
-  proposals: [Placement],
+// Each usual plan is kept if it has no jam, but a whole plan that's within the limit comes first.
+fn Planner.plans_without_jams(self, usual: Plans) -> Plans {
+  whole = if @has_jam(usual.whole) {
+    @best_plan(unjam.alternatives(@workload, @graph, @proposals), extra_room: 0)
+  } else {
+    usual.whole
+  }
+
+  most = @limit_broken_by(whole) else return Plans { whole, limited: whole }
+  if not @has_jam(usual.limited) { return Plans { whole, limited: usual.limited } }
+
+  // One of these has few enough moves, and the other has no jam.
+  near_misses = [usual.limited, whole].filter_map(each => each?.placement)
+  Plans { whole, limited: @cut_down(near_misses, extra_room: 0, most) }
+}
+
+// The limit on moves, if there's a plan and it's over that.
+fn Planner.limit_broken_by(self, found: Plan?) -> MaxMoves? {
+  (chosen, most) = (try found, try @max_moves)
+  if chosen.moves.size > most { most } else { none }
+}
+
+fn Planner.has_jam(self, found: Plan?) -> Bool {
+  found is some(chosen) and not jams.jammed_rows(@workload, chosen.placement).is_empty()
+}
+
+fn Planner.cut_down(
+  self,
+  placements: [Placement],
   extra_room: ExtraRoom?,
-  max_moves: MaxMoves? = none,
+  most: MaxMoves,
 ) -> Plan? {
-  plans = proposals.filter_map(proposed => plan.accept(workload, proposed, extra_room, max_moves))
-  plans.min_by(each => (each.crossings_after, each.moves.size))
+  @best_plan([budget.propose(@workload, @graph, placements, extra_room, most)], extra_room, most)
+}
+
+fn Planner.best_plan(
+  self,
+  placements: [Placement],
+  extra_room: ExtraRoom?,
+  most: MaxMoves? = none,
+) -> Plan? {
+  accepted = placements.filter_map(proposed => plan.accept(@workload, proposed, extra_room, most))
+  accepted.min_by(each => (each.crossings_after, each.moves.size))
 }
