@@ -1,14 +1,14 @@
 // A placement that the planner is trying out. It keeps a tally for each edge of the graph, so that
 // the effect of a move is found from the edges of that one row.
+//
+// A list of nodes to move to is made in two passes. The first visits each edge's contending nodes,
+// but puts aside the spread scans, which have too many (see tally.stet). The second adds a few of
+// their leading nodes to the list, and asks them about just the nodes that are on it.
 import ./plan
-import ./tally { Share, Tally }
+import ./tally { Departure, JointMove, Tally, few_nodes }
 import ./transaction { RowId }
 import ./usage { UsageGraph }
 import ./workload { NodeId, Placement }
-
-// A wide edge is *spread* if more nodes than this contend for its rows, as a scan's may by the
-// thousand. Only this many of those are listed for any one row, and other rows are shown others.
-const few_nodes = 4
 
 pub type Layout {
   pub readonly placement: Placement,
@@ -36,6 +36,10 @@ pub fn Layout.move(edit self, graph: UsageGraph, row: RowId, to: NodeId) {
   @placement[row] = to
 }
 
+pub fn Layout.is_scanned(self, graph: UsageGraph, row: RowId) -> Bool {
+  graph.edges_of_row[row].any(edge => @tallies[edge].is_scan())
+}
+
 // By how many the crossings fall if the row moves to this node. It's negative if they rise.
 pub fn Layout.gain(self, graph: UsageGraph, row: RowId, to: NodeId) -> Int {
   home = @placement[row]
@@ -55,7 +59,7 @@ pub type Savings { pub readonly by_node: Map<NodeId, Int>, pub readonly home: No
 // The gain of a move to one of the listed nodes.
 pub fn Savings.gain(self, node: NodeId) -> Int { @by_node[node] - @by_node[@home] }
 
-// Lists each node where the row would save a crossing, but only a few of its spread edges' nodes.
+// Lists each node where the row would save a crossing, but only a few of its spread scans' nodes.
 pub fn Layout.savings(self, graph: UsageGraph, row: RowId) -> Savings {
   @savings_where(graph, row, also: [], _ => true)
 }
@@ -74,13 +78,12 @@ fn Layout.savings_where(
   is_wanted: fn(NodeId) -> Bool,
 ) -> Savings {
   home = @placement[row]
-  var by_node = Map<NodeId, Int>(), spread = List<(Size, Int)>()
+  var by_node = Map<NodeId, Int>(), spread = List<Size>()
   for edge in graph.edges_of_row[row] {
     tally = @tallies[edge]
     most = tally.most_others(home)
-    contenders = tally.with_at_least(most)
-    if tally.is_wide() and contenders.size > few_nodes {
-      spread.push((edge, most))
+    contenders = tally.contenders(most, moving: 1) else {
+      spread.push(edge)
       continue
     }
 
@@ -91,21 +94,23 @@ fn Layout.savings_where(
     }
   }
 
-  for node in @some_leaders(graph, spread.map(each => each.0), row) + also {
+  for node in @some_leaders(graph, spread, row) + also {
     if is_wanted(node) { _ = by_node.get_or_insert(node, 0) }
   }
 
   _ = by_node.get_or_insert(home, 0)
-  for (edge, most) in spread {
+  for edge in spread {
+    tally = @tallies[edge]
+    most = tally.most_others(home)
     for node, edit saved in by_node {
-      if @tallies[edge].share_of(node).others(home) == most { saved += graph.edges[edge].weight }
+      if tally.share_of(node).others(home) == most { saved += graph.edges[edge].weight }
     }
   }
 
   Savings { by_node, home }
 }
 
-// A few of the nodes that have the most of these spread edges' rows. Between equals, it goes by the
+// A few of the nodes that have the most of these spread scans' rows. Between equals, it goes by the
 // row's place in the edge, so that each is shown to some row.
 fn Layout.some_leaders(self, graph: UsageGraph, spread: [Size], row: RowId) -> List<NodeId> {
   if spread.is_empty() { return [] }
@@ -113,9 +118,7 @@ fn Layout.some_leaders(self, graph: UsageGraph, spread: [Size], row: RowId) -> L
   var found = List<NodeId>()
   for turn in 0..few_nodes {
     edge = spread[turn % spread.size]
-    largest = @tallies[edge].largest(few_nodes)
-    tied = @tallies[edge].with_at_least(largest[0].rows)
-    leaders = if tied.size > few_nodes { tied } else { largest }
+    leaders = @tallies[edge].leaders()
     place = graph.edges[edge].rows.partition_point(each => each < row)
     leader = leaders[(place + turn) % leaders.size]
 
@@ -126,77 +129,71 @@ fn Layout.some_leaders(self, graph: UsageGraph, spread: [Size], row: RowId) -> L
   found
 }
 
-// An edge, and the node that one of its rows is to leave.
-type Use = (Size, NodeId)
+// By how many the crossings fall if some rows all go to one node. A gain is exact if the rows fit.
+// Otherwise it leaves out a scan's rows that would have to make room.
+pub type JointGains {
+  pub readonly by_node: Map<NodeId, Int>,
+  pub readonly anywhere: Int,  // The gain on a node that has none of the rows' neighbors.
+}
 
-// By how many the crossings fall if all these rows go to one node. It lists `also`, and every node
-// where they'd gain more than on an empty one, but only a few of their spread edges' nodes. A gain
-// is exact if the rows fit. Otherwise it leaves out a wide edge's rows that would have to make
-// room.
+// Lists `also`, and every node where the rows would gain more than they would anywhere, but only a
+// few of their spread scans' nodes.
 pub fn Layout.joint_gains(
   self,
   graph: UsageGraph,
   rows: [RowId],
-  also: NodeId,
-) -> Map<NodeId, Int> {
-  var uses = List<Use>()
-  for row in rows.sorted_by(row => @placement[row]) {
-    for edge in graph.edges_of_row[row] { uses.push((edge, @placement[row])) }
-  }
+  also: NodeId? = none,
+) -> JointGains {
+  var by_node = Map<NodeId, Int>(), anywhere = 0, spread = List<JointMove>()
+  if also is some(node) { by_node[node] = 0 }
 
-  uses.sort_by_int(use => use.0)
-  var gains = Map.of_pairs([(also, 0)]), anywhere = 0, spread = List<([Use], Int)>()
-  for moving in uses.chunks_by(use => use.0) {
-    tally = @tallies[moving[0].0]
-    weight = graph.edges[moving[0].0].weight
-    var most_before = 0, most_after = Int(moving.size)
-    for share in tally.largest(moving.size + 1) {
-      most_before = max(most_before, share.rows)
-      most_after = max(most_after, staying(share, moving))
-    }
-
-    anywhere += weight * (most_after - most_before)
-    to_beat = most_after - moving.size
-    contenders = tally.with_at_least(to_beat)
-    if tally.is_wide() and contenders.size > few_nodes * moving.size {
-      spread.push((moving, to_beat))
+  departures = @departures(graph, rows)
+  for leaving in departures.chunks_by(each => each.edge) {
+    edge = leaving[0].edge
+    tally = @tallies[edge]
+    weight = graph.edges[edge].weight
+    move = tally.joint_move(leaving)
+    anywhere += weight * move.gain
+    contenders = tally.contenders(move.to_beat, moving: leaving.size) else {
+      spread.push(move)
       continue
     }
 
     for share in contenders {
-      lead = (if tally.is_wide() { @able_to_stay(share, moving) } else { staying(share, moving) })
-        - to_beat
-      if lead >= 0 { gains.get_or_insert(share.node, 0) += weight * lead }
+      lead = tally.lead(share, move, @capacities)
+      if lead >= 0 { by_node.get_or_insert(share.node, 0) += weight * lead }
     }
   }
 
-  for node in @some_leaders(graph, spread.map(each => each.0[0].0), rows[0]) {
-    _ = gains.get_or_insert(node, 0)
+  for node in @some_leaders(graph, spread.map(move => move.edge()), rows[0]) {
+    _ = by_node.get_or_insert(node, 0)
   }
 
-  for (moving, to_beat) in spread {
-    edge = moving[0].0
-    for node, edit gain in gains {
-      lead = @able_to_stay(@tallies[edge].share_of(node), moving) - to_beat
-      gain += graph.edges[edge].weight * max(lead, 0)
+  for move in spread {
+    tally = @tallies[move.edge()]
+    weight = graph.edges[move.edge()].weight
+    for node, edit gain in by_node {
+      gain += weight * max(tally.lead(tally.share_of(node), move, @capacities), 0)
     }
   }
 
-  for _, edit gain in gains { gain += anywhere }
-  gains
+  for _, edit gain in by_node { gain += anywhere }
+  JointGains { by_node, anywhere }
 }
 
-// How many of the share's other rows its node could still hold once the moving ones have come.
-fn Layout.able_to_stay(self, share: Share, moving: [Use]) -> Int {
-  if share.rows == 0 { return 0 }
-  min(staying(share, moving), @capacities[share.node] - moving.size)
+// The rows' joint gain on this node or, if it's none, the gain that they'd have anywhere.
+pub fn Layout.joint_gain(self, graph: UsageGraph, rows: [RowId], to: NodeId?) -> Int {
+  gains = @joint_gains(graph, rows, also: to)
+  if to is some(node) { gains.by_node[node] } else { gains.anywhere }
 }
 
-// How many of the share's rows aren't moving. The uses have to be in order of their nodes.
-fn staying(share: Share, moving: [Use]) -> Int {
-  // This is the usual case, in the search's hottest loop.
-  if moving is [only] { return share.others(only.1) }
+// One for each edge of each row, in order of their edges and then of their nodes.
+fn Layout.departures(self, graph: UsageGraph, rows: [RowId]) -> List<Departure> {
+  var found = List<Departure>()
+  for row in rows.sorted_by(row => @placement[row]) {
+    for edge in graph.edges_of_row[row] { found.push(Departure { edge, from: @placement[row] }) }
+  }
 
-  first = moving.partition_point(use => use.1 < share.node)
-  share.rows - moving[first..].partition_point(use => use.1 == share.node)
+  found.sort_by_int(each => each.edge)
+  found
 }

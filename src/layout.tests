@@ -23,7 +23,7 @@ test "rows that go to one node change the crossings by exactly their joint gain"
   sample = samples.random_workload(edit rng, nodes: 4, rows: 7, transactions: 10)
   graph = UsageGraph.of(sample)
   (rows, also) = (sample.transactions[0].rows, rng.below(4))
-  gains = Layout(graph, sample.placement, sample.capacities).joint_gains(graph, rows, also)
+  gains = Layout(graph, sample.placement, sample.capacities).joint_gains(graph, rows, also).by_node
   before = crossings.total(sample.transactions, sample.placement)
   expect gains.has(also)
   for to, gain in gains {
@@ -45,11 +45,11 @@ test "with scans, each gain that's listed is exact too" (seed: u32) {
 
   graph = UsageGraph.of(sample)
   var layout = Layout(graph, sample.placement, sample.capacities)
-  expect layout.tallies.any(tally => tally.is_wide())
+  expect layout.tallies.any(tally => tally.is_scan())
   for _ in 0..rng.below(9) { layout.move(graph, rng.below(150), rng.below(nodes)) }
 
   (rows, also) = (rng.sample(every_row, rng.between(1, 4)), NodeId(rng.below(nodes)))
-  for to, gain in layout.joint_gains(graph, rows, also) {
+  for to, gain in layout.joint_gains(graph, rows, also).by_node {
     recounted = recounted_gain(sample, layout.placement, rows, to)
     fits = rows.count(row => layout.placement[row] != to) <= layout.room[to]
     expect if fits { gain == recounted } else { gain <= recounted }

@@ -3,7 +3,6 @@ import parallel
 import ./crossings
 import ./draft { Draft }
 import ./plan { MaxMoves }
-import ./tally
 import ./trades { Market }
 import ./transaction { RowId }
 import ./usage { UsageGraph }
@@ -39,7 +38,7 @@ pub fn offers(
 
     held = crossings.rows_by_node(rows, draft.layout.placement)
     var fitting = List<Offer>(), crowding = List<Offer>()
-    for to, gain in draft.layout.joint_gains(graph, rows, also: roomiest) {
+    for to, gain in draft.layout.joint_gains(graph, rows, also: roomiest).by_node {
       incoming = rows.size - (held.get(to) else 0)
       cost = incoming + max(incoming - room[to], 0)
       if incoming == 0 or cost > max_cost { continue }
@@ -72,16 +71,14 @@ pub fn on_best_offers(
   gainful = offers(draft, graph, groups, max_moves - draft.moved).filter(offer => offer.gain > 0)
   var market = Market(draft, graph, groups)
   var queue = Heap.of(gainful, is_better), has_gained = false
-  scanned = Set.of(
-    graph.edges.filter(edge => edge.rows.size > tally.narrow_edge).flat_map(edge => edge.rows)
-  )
   while draft.moved < max_moves and queue.pop(is_better) is some(offer) {
     if offer.cost > max_moves - draft.moved { continue }
 
     // A scan promises the same gain to each of its rows, and only the first few can have it. Moving
     // such rows is slow, so it's worth looking first.
     rows = groups[offer.group]
-    if scanned.has(rows[0]) and lowered(draft, graph, rows, offer) is some(lower) {
+    if draft.layout.is_scanned(graph, rows[0])
+        and lowered(draft, graph, rows, offer) is some(lower) {
       if lower.gain > 0 { queue.push(lower, is_better) }
       continue
     }
@@ -115,7 +112,7 @@ pub fn on_best_offers(
 
 // The offer with the gain that it has now, if its rate has fallen too far for it to keep its turn.
 fn lowered(draft: Draft, graph: UsageGraph, rows: [RowId], offer: Offer) -> Offer? {
-  gain = draft.layout.joint_gains(graph, rows, also: offer.to)[offer.to]
+  gain = draft.layout.joint_gain(graph, rows, offer.to)
   rate = rate_of(gain, rows.sum(row => draft.cost(row, offer.to)))
   if rate < near_enough * offer.rate { Offer { ..offer, gain, rate } } else { none }
 }

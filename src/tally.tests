@@ -18,6 +18,12 @@ test "a tally matches a recount after every move, and a wide one stays in order"
       expect tally.share_of(node) == Share { node, rows: counts.get(node) else 0 }
     }
 
-    expect not tally.is_wide() or tally.shares.map(share => -share.rows).is_sorted()
+    expect not tally.is_scan() or tally.shares.map(share => -share.rows).is_sorted()
+
+    least = rng.below(6)
+    enough = counts.keys().filter(node => counts[node] >= least)
+    listed = tally.contenders(least, moving: 2)
+    expect (listed is none) == (tally.is_scan() and enough.size > 2 * few_nodes)
+    if listed is some(shares) { expect enough.all(node => shares.has(tally.share_of(node))) }
   }
 }

@@ -41,11 +41,12 @@ pub fn Market.new(draft: Draft, graph: UsageGraph, groups: [List<RowId>]) -> Mar
 fn Market.rank(edit self, draft: Draft, from: NodeId, size: Size) {
   waiting = @unranked.swap_remove((from, size)) else return
   for group in waiting {
-    gains = draft.layout.joint_gains(@graph, @groups[group], also: empty_node(draft))
-    anywhere = gains[empty_node(draft)]
-    @list(Route { from, to: none, size }, Partner { group, gain: anywhere })
-    for to, gain in gains {
-      if to != from and gain > anywhere { @list(Route { from, to, size }, Partner { group, gain }) }
+    gains = draft.layout.joint_gains(@graph, @groups[group])
+    @list(Route { from, to: none, size }, Partner { group, gain: gains.anywhere })
+    for to, gain in gains.by_node {
+      if to != from and gain > gains.anywhere {
+        @list(Route { from, to, size }, Partner { group, gain })
+      }
     }
   }
 }
@@ -59,9 +60,6 @@ fn shared_node(draft: Draft, rows: [RowId]) -> NodeId? {
   node = draft.layout.placement[rows[0]]
   if rows.size > 1 and rows.all(row => draft.layout.placement[row] == node) { node } else { none }
 }
-
-// A node past the last, which stands for any that has none of a group's neighbors.
-fn empty_node(draft: Draft) -> NodeId { draft.layout.room.size }
 
 // Brings the rows to a node as Draft.gather does, or by a trade of at most `max_cost` moves if that
 // gains more.
@@ -137,8 +135,7 @@ fn Market.best_partner(
 
     // Its neighbors may have moved since it was ranked.
     partner.asks += 1
-    to = route.to else empty_node(draft)
-    gain = draft.layout.joint_gains(@graph, leaving, also: to)[to]
+    gain = draft.layout.joint_gain(@graph, leaving, route.to)
     if gain < partner.gain {
       @list(route, Partner { ..partner, gain })
       continue

@@ -149,7 +149,7 @@ fn Jam.best_detour(self, edit layout: Layout, usage_graph: UsageGraph, spare: No
   for vacated, arriving in @arrivals {
     var detours = List<Detour>()
     for rows in arriving {
-      gains = layout.joint_gains(usage_graph, rows, also: spare)
+      gains = layout.joint_gains(usage_graph, rows, also: spare).by_node
       fitting = gains.keys().filter(node => layout.room[node] >= rows.size)
       to = fitting.max_by(node => gains[node]) else continue
       if at_stake + gains[to] > 0 { detours.push(Detour { rows, vacated, to, gain: gains[to] }) }
@@ -170,7 +170,7 @@ fn Jam.best_detour(self, edit layout: Layout, usage_graph: UsageGraph, spare: No
 fn Jam.gain(self, edit layout: Layout, usage_graph: UsageGraph) -> Int {
   var added = 0, proposed = List<(RowId, NodeId)>()
   for home, rows in @leavers {
-    added -= layout.joint_gains(usage_graph, rows, also: home)[home]
+    added -= layout.joint_gain(usage_graph, rows, home)
     for row in rows {
       proposed.push((row, layout.placement[row]))
       layout.move(usage_graph, row, home)
