@@ -17,6 +17,8 @@ check() {
   }
 }
 
+# Each bound is what the planner left when it still visited all of a scan's nodes for each row, and
+# took minutes. Visiting only a few mustn't make the plan worse.
 generate 1000 50 50 40000
 check 1996275
 generate 1000 40 5 40000

@@ -2,10 +2,9 @@
 # Checks that a limit on moves buys at least its share of the gain on the 64 tenants, in seconds.
 set -eu
 
-failed=0
-
 . "$(dirname "$0")/tenant_workload"
 
+# Takes the limit, and then any other options.
 check_share() {
   limit=$1
   shift
@@ -16,17 +15,17 @@ check_share() {
     END {
       exit moves["report"] > limit || saved["report"] * moves["whole"] < limit * saved["whole"]
     }' whole report || {
-    echo "$limit moves were slow, too many or saved too little: nodes of $capacity, seed $seed, $*"
-    grep -h '^Crossings\|^Plan' whole report
-    failed=1
+    complain "--max-moves $limit $* was slow, moved too many or saved too little"
+    echo "With no limit:"
+    grep '^Crossings\|^Plan' whole
   }
 }
 
-seed=0 nodes=8 tenants=64 size=100
+seed=0
 for order in tenant random; do
   for capacity in 960 801; do
     seed=$((seed + 1))
-    generate > /dev/null
+    generate seed=$seed capacity=$capacity order=$order
     check_share 100
     check_share 1000
   done

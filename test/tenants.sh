@@ -3,29 +3,17 @@
 # and that moving pays while it's under way, even with no extra room.
 set -eu
 
-failed=0
-
 . "$(dirname "$0")/tenant_workload"
 
-check() {
-  whole=$(generate)
-  "$PROGRAM" plan workload > report
-  planned=$(awk 'NR == 1 { print $4 }' report)
-  [ $((4 * planned)) -le $((5 * whole)) ] || {
-    echo "$planned crossings, but $whole with whole tenants: $tenants tenants of $size rows," \
-      "$nodes nodes of $capacity, $order order, seed $seed"
-    failed=1
-  }
-}
-
-# Tries each order of declaring the rows, on nodes that are full or have 5% or 20% to spare.
+# Takes the numbers of nodes, of tenants and of rows in each. Tries each order of declaring the
+# rows, on nodes that are full or have 5% or 20% to spare.
 check_all() {
-  nodes=$1 tenants=$2 size=$3
   for order in tenant reversed interleaved random; do
     for percent in 100 105 120; do
-      capacity=$((tenants * size / nodes * percent / 100))
       seed=$((seed + 1))
-      check
+      capacity=$(($2 * $3 / $1 * percent / 100))
+      generate seed=$seed nodes=$1 tenants=$2 size=$3 capacity=$capacity order=$order
+      check_quarter_more plan
     done
   done
 }
@@ -35,11 +23,7 @@ check_moving() {
     $1 == "before" { before = $2 }
     $1 == "moving" { moving = $2 }
     $1 == "Extra" { over = 1 }
-    END { exit over || !(moving < before) }' report || {
-    echo "moving was slow or went over: nodes of $capacity, $order order, seed $seed, $*"
-    grep -v ' -> ' report
-    failed=1
-  }
+    END { exit over || !(moving < before) }' report || complain "moving was slow or went over with $*"
 }
 
 seed=0
@@ -47,11 +31,10 @@ for draw in 1 2 3; do check_all 8 64 100; done
 check_all 4 12 500
 check_all 20 400 15
 
-nodes=8 tenants=64 size=100
 for order in tenant random; do
   for capacity in 840 801; do
     seed=$((seed + 1))
-    generate > /dev/null
+    generate seed=$seed capacity=$capacity order=$order
     for pace in 1 50; do check_moving --pace $pace; done
     check_moving --pace 50 --loss 10 --repeats 10 --lag 10 --restarts 100
   done
