@@ -154,6 +154,9 @@ pub fn Layout.joint_gains(
     weight = graph.edges[edge].weight
     move = tally.joint_move(leaving)
     anywhere += weight * move.gain
+
+    // A node that only matches `to_beat` is listed too. So even for one row, a scan can be spread
+    // here when it isn't for that row's savings.
     contenders = tally.contenders(move.to_beat, moving: leaving.size) else {
       spread.push(move)
       continue

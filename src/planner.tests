@@ -2,8 +2,8 @@ import random
 import ./crossings
 import ./plain_jams
 import ./plain_waste
-import ./samples
 import ./refine
+import ./samples
 import ./transaction { RowId }
 import ./workload { NodeId }
 

@@ -1,5 +1,4 @@
 import random
-import ./groups
 import ./plain_jams
 import ./plain_waste
 import ./samples { reading }
