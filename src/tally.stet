@@ -135,7 +135,8 @@ pub fn Tally.lead(self, share: Share, move: JointMove, capacities: [Size]) -> In
 
 // The shares that are worth a visit, among which are all that have at least `rows`. It's none for a
 // scan that's spread, since it has too many of those for the number that are `moving`.
-pub fn Tally.contenders(self, rows: Int, moving: Size) -> [Share]? {
+// It has to be inline, or the search is a little slower on narrow edges.
+pub inline fn Tally.contenders(self, rows: Int, moving: Size) -> [Share]? {
   if not @is_scan() { return @shares[..] }
   if @shares.get(few_nodes * moving) is some(share) and share.rows >= rows { return none }
   @shares[..@shares.partition_point(share => share.rows >= rows)]
